@@ -1,0 +1,56 @@
+import ./samples
+
+// Returns the complaint about the example job after one edit.
+fn complaint(before: Str, after: Str) -> Text {
+  _ = parse(samples.aluminium_json.replace(before, after)) catch e { return "{e}" }
+  "accepted"
+}
+
+test "the example job is read" {
+  example = samples.aluminium()
+  expect example.cutter == Cutter { diameter_mm: 16, teeth: 3, flute_length_mm: 20 }
+  expect example.modes.map(mode => mode.direction) == [:x, :x, :y, :y]
+  expect example.spindle.torque_curve[2] == TorquePoint { rpm: 20000, torque_nm: 4.4 }
+  expect example.sweep is none
+}
+
+test "a value out of range is refused by name" {
+  expect complaint("0.032", "3.2")
+    == `"modes[0].damping_ratio": must be at least 0.0001 and below 1, so write 3% as 0.03`
+  expect complaint(`"stiffness_n_per_um": 14`, `"stiffness_n_per_um": 1.4e7`)
+    == `"modes[0].stiffness_n_per_um": must be 0.0001 to 100000 N/µm`
+  expect complaint("796", "7.96e8") == `"material.tangential_n_per_mm2": must be 1 to 100000 N/mm²`
+  expect complaint("910", `"NaN"`) == `"modes[0].frequency_hz": must be a finite number`
+  expect complaint(`"teeth": 3`, `"teeth": 0`) == `"cutter.teeth": must be 1 to 1000`
+  expect complaint(`"min_rpm": 3000`, `"min_rpm": 3000.5`)
+    == `"spindle.min_rpm": must be a whole number`
+  expect complaint(`"min_rpm": 3000`, `"min_rpm": 0`) == `"spindle.min_rpm": must be 1 to 1000000`
+  expect complaint("4.4", "-4.4") == `"spindle.torque_curve[2].torque_nm": must be 0 to 1000000`
+  expect complaint("4.4", "4.4444")
+    == `"spindle.torque_curve[2].torque_nm": must have at most 3 digits after the point`
+}
+
+test "values that contradict each other are refused" {
+  expect complaint(`"width_mm": 8`, `"width_mm": 16.001`) == `the cut is wider than the cutter`
+  expect complaint(`"min_rpm": 3000`, `"min_rpm": 24001`) == `"spindle": min_rpm is above max_rpm`
+  expect complaint(`"max_rpm": 24000`, `"max_rpm": 24001`)
+    == `"spindle": the torque curve has to reach from min_rpm to max_rpm`
+  expect complaint(`"rpm": 0`, `"rpm": 3001`)
+    == `"spindle": the torque curve has to reach from min_rpm to max_rpm`
+  expect complaint(`"rpm": 8000`, `"rpm": 20000`)
+    == `"spindle.torque_curve": needs two or more points, in rising order of speed`
+  expect complaint(`"cut":`, `"sweep": {"from_hz": 900, "to_hz": 900}, "cut":`)
+    == `"sweep": from_hz has to be at least 0 and below to_hz`
+}
+
+test "a misspelled limit is refused" {
+  expect complaint("max_power_kw", "max_power")
+    == `"spindle": line 15: max_power isn't allowed here. Did you mean max_power_kw?`
+}
+
+test "a damaged job is read or refused, without a panic" (position: u16, new_byte: u8?) {
+  var source = copy samples.aluminium_json.bytes
+  index = Int(position) % source.size
+  if new_byte is some(byte) { source[index] = byte } else { source.truncate(index) }
+  _ = parse(source) catch _ { return }
+}
