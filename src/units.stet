@@ -12,3 +12,5 @@ pub type Kilowatts = Thousandths where 0 <= it <= 1_000_000
 
 // Each of `Percent`'s units is a ten-thousandth of the whole.
 pub type Percent = Decimal(2) where 0 <= it < 100
+
+pub fn to_float(value: Thousandths) -> F64 { F64(value.units) / 1000.0 }

@@ -1,0 +1,38 @@
+// The cutting forces of straight or evenly helical teeth, averaged over a revolution. The notation
+// is that of Altintas and Budak, "Analytical prediction of stability lobes in milling" (1995).
+import math { pi, tau }
+import ./job { Job }
+import ./units
+
+// Where a tooth enters and leaves the work, in radians clockwise from the y axis.
+data Engagement { entry: F64, exit: F64 }
+
+fn engagement(job: Job) -> Engagement {
+  immersion = units.to_float(job.cut.width_mm) / units.to_float(job.cutter.diameter_mm)
+  arc = (1.0 - 2.0 * immersion).acos()
+  match job.cut.milling {
+    :up => Engagement { entry: 0.0, exit: arc }
+    :down => Engagement { entry: pi - arc, exit: pi }
+  }
+}
+
+// The mean force on the tool, in N for each mm of depth and each mm that the tool has moved since
+// the last tooth passed. `xy` is the force along x from a movement along y.
+pub data ForceMatrix { xx: F64, xy: F64, yx: F64, yy: F64 }
+
+pub fn force_matrix(job: Job) -> ForceMatrix {
+  Engagement { entry, exit } = engagement(job)
+  arc = exit - entry
+  sine = ((2.0 * exit).sin() - (2.0 * entry).sin()) / 2.0
+  cosine = ((2.0 * exit).cos() - (2.0 * entry).cos()) / 2.0
+
+  share = F64(job.cutter.teeth) / (2.0 * tau)
+  tangential = share * job.material.tangential_n_per_mm2
+  radial = share * job.material.radial_n_per_mm2
+  ForceMatrix {
+    xx: tangential * cosine - radial * (arc - sine),
+    xy: radial * cosine - tangential * (arc + sine),
+    yx: radial * cosine + tangential * (arc - sine),
+    yy: -tangential * cosine - radial * (arc + sine),
+  }
+}
