@@ -1,6 +1,48 @@
 // Jobs that several modules' tests share.
-import ./job { Job }
+import random
+import ./job { Job, Mode }
+import ./units { Thousandths }
 
 pub const aluminium_json: Str = embed "../examples/aluminium.json"
 
 pub fn aluminium() -> Job { job.parse(aluminium_json) }
+
+// The one-mode slotting benchmark of Insperger and Stepan, "Updated semi-discretization method for
+// periodic delay-differential equations with discrete delay" (2004).
+pub fn benchmark() -> Job {
+  job.parse(`
+    {
+      "cutter": {"diameter_mm": 10, "teeth": 2, "flute_length_mm": 10},
+      "modes": [
+        {"direction": "x", "frequency_hz": 922, "damping_ratio": 0.011, "stiffness_n_per_um": 1.34}
+      ],
+      "material": {"tangential_n_per_mm2": 600, "radial_n_per_mm2": 200},
+      "cut": {"milling": "down", "width_mm": 10, "feed_per_tooth_mm": 0.1},
+      "spindle": {
+        "min_rpm": 5000, "max_rpm": 25000,
+        "torque_curve": [{"rpm": 0, "torque_nm": 10}, {"rpm": 25000, "torque_nm": 10}]
+      }
+    }
+    `)
+}
+
+// A job that a real machine could have. Half of them have modes close enough to couple.
+pub fn drawn(seed: u32) -> Job {
+  var rng = random.new(u64(seed)), sample = aluminium(), modes = List<Mode>()
+  spread_hz = if rng.below(2) == 0 { 60.0 } else { 2500.0 }
+  for _ in 0..=rng.below(4) {
+    modes.push(Mode {
+      direction: if rng.below(2) == 0 { :x } else { :y },
+      frequency_hz: 600.0 + spread_hz * rng.float(),
+      damping_ratio: 0.005 + 0.06 * rng.float(),
+      stiffness_n_per_um: 2.0 + 40.0 * rng.float(),
+    })
+  }
+
+  sample.modes = modes
+  sample.cutter.teeth = 1 + rng.below(6)
+  sample.material.radial_n_per_mm2 = 600.0 * rng.float()
+  sample.cut.milling = if rng.below(2) == 0 { :up } else { :down }
+  sample.cut.width_mm = Thousandths.units(500 * (1 + rng.below(32)))
+  sample
+}

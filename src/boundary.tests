@@ -1,0 +1,54 @@
+import ./forces
+import ./job { Job }
+import ./nyquist
+import ./samples
+
+fn boundary_of(job: Job) -> Boundary { merge(lobes.trace(forces.force_matrix(job), job.modes)) }
+
+fn expect_real_limit(job: Job, boundary: Boundary, rpm: units.Speed) {
+  limit = boundary.limit(lobes.tooth_period(job.cutter.teeth, rpm), none)
+    else panic("a full sweep covers every speed")
+  depth = min(units.to_float(limit), 500.0)
+  for share in [0.3, 0.7, 1.0] { expect not nyquist.chatters(job, rpm, depth * share) }
+
+  // A cut may be steady again above a thin lobe, so several depths are tried.
+  if depth < 500.0 {
+    expect [1.002, 1.004, 1.007].any(share => nyquist.chatters(job, rpm, (depth + 0.001) * share))
+  }
+}
+
+test "the examples are steady up to the boundary, and chatter just over it" {
+  sample = each(samples.aluminium(), samples.benchmark())
+  boundary = boundary_of(sample)
+  for rpm in 1000..=60_000 by 250 { expect_real_limit(sample, boundary, rpm) }
+}
+
+test "so are drawn jobs" (seed: u32) {
+  sample = samples.drawn(seed)
+  expect_real_limit(sample, boundary_of(sample), 2000 + Int(seed) * 7919 % 40_000)
+}
+
+test "so is a tool that's the same in both directions" {
+  var sample = samples.benchmark()
+  sample.modes.push(job.Mode { ..sample.modes[0], direction: :y })
+  sample.cut.width_mm = each(0.5, 2.0, 5.0, 10.0)
+  boundary = boundary_of(sample)
+  for rpm in 3000..=30_000 by 500 { expect_real_limit(sample, boundary, rpm) }
+}
+
+test "a narrow sweep leaves speeds unknown, and changes no depth" {
+  boundary = boundary_of(samples.benchmark())
+  sweep = Sweep { from_hz: 925.0, to_hz: 950.0 }
+  limit_in_sweep = boundary.limit(lobes.tooth_period(2, 16_000), sweep)
+  expect limit_in_sweep is not none
+  expect limit_in_sweep == boundary.limit(lobes.tooth_period(2, 16_000), none)
+  expect boundary.limit(lobes.tooth_period(2, 24_000), sweep) is none
+}
+
+test "a sweep that misses the weakest mode doesn't pass off a higher lobe as the limit" {
+  boundary = boundary_of(samples.aluminium())
+  sweep = Sweep { from_hz: 1500.0, to_hz: 2500.0 }
+  period = lobes.tooth_period(3, 12_000)
+  expect boundary.pieces.any(piece => is_swept(piece, sweep) and piece.reaches(period))
+  expect boundary.limit(period, sweep) is none
+}

@@ -1,0 +1,124 @@
+// Follows both eigenvalues through the chatter frequencies, and cuts their curves into short
+// pieces. A piece stands for the same stretch of every lobe, since lobes differ only in how many
+// whole waves lie between two teeth.
+import ./complex { Complex }
+import ./eigen
+import ./forces { ForceMatrix }
+import ./job { Mode }
+import ./units { Millimetres, Speed }
+
+// Lobes go to infinity, so they're followed closely to a metre, and left off after a kilometre.
+const precise_to_mm = 1000.0
+const deepest_mm = 1e6
+
+// How much the depth and the eigenvalue may change along one piece.
+const depth_step = 0.005
+const eigenvalue_step = 0.02
+
+// A curve can sag a little below both ends of a piece, so each piece is lowered by this share.
+const sag = 0.001
+
+// Where the eigenvalues meet, or one passes through zero, no step is small enough.
+const max_halvings = 16
+
+pub data End { hz: F64, phase: F64 }
+
+// `depth` is at or just under the lowest point of the piece.
+pub data Piece { depth: Millimetres, from: End, to: End }
+
+// The time between two teeth, in seconds.
+pub fn tooth_period(teeth: Int, rpm: Speed) -> F64 { 60.0 / (F64(teeth) * F64(rpm)) }
+
+// Whether some lobe of this piece passes over the speed that has this tooth period, which it does
+// where the waves between two teeth are a whole number plus the phase.
+pub fn Piece.reaches(self, period: F64) -> Bool {
+  from = @from.hz * period - @from.phase
+  to = @to.hz * period - @to.phase
+  max(from, to).floor() >= max(min(from, to), 0.0)
+}
+
+data Sample { hz: F64, eigenvalues: [Complex; 2] }
+type Tracer { forces: ForceMatrix, modes: [Mode], pieces: List<Piece> = [] }
+
+// Returns the pieces for all frequencies from zero up to where no more lobes can arise.
+pub fn trace(forces: ForceMatrix, modes: [Mode]) -> List<Piece> {
+  var tracer = Tracer { forces, modes }
+  var last = tracer.sample(0.0)
+  while not tracer.is_past_all_lobes(last.hz) {
+    next = tracer.sample(last.hz + step_hz(modes, last.hz))
+    tracer.add_between(last, next, max_halvings)
+    last = next
+  }
+
+  take tracer.pieces
+}
+
+// The step shrinks near each resonance, so that not even the sharpest is stepped over.
+fn step_hz(modes: [Mode], hz: F64) -> F64 {
+  var nearest = F64.infinity()
+  for mode in modes {
+    nearest = min(nearest, (hz - mode.frequency_hz).hypot(mode.damping_ratio * mode.frequency_hz))
+  }
+
+  0.03 * nearest
+}
+
+fn Tracer.sample(self, hz: F64) -> Sample {
+  (first, second) = eigen.eigenvalues(@forces, @modes, hz)
+  Sample { hz, eigenvalues: [first, second] }
+}
+
+// Above the modes the compliance only falls, and no eigenvalue is larger than its matrix's norm.
+fn Tracer.is_past_all_lobes(self, hz: F64) -> Bool {
+  if @modes.any(mode => hz < 2.0 * mode.frequency_hz) { return false }
+
+  force = @forces.xx.abs() + @forces.xy.abs() + @forces.yx.abs() + @forces.yy.abs()
+  x = eigen.compliance(@modes, :x, hz).magnitude()
+  y = eigen.compliance(@modes, :y, hz).magnitude()
+  eigen.inverse_depth(Complex { re: force * max(x, y), im: 0.0 }) < 1.0 / deepest_mm
+}
+
+fn Tracer.add_between(edit self, from: Sample, to: Sample, halvings_left: Int) {
+  curves = pair_up(from, to)
+  if halvings_left > 0 and curves.any(((start, end)) => is_too_far(start, end)) {
+    middle = @sample((from.hz + to.hz) / 2.0)
+    @add_between(from, middle, halvings_left - 1)
+    @add_between(middle, to, halvings_left - 1)
+    return
+  }
+
+  for (start, end) in curves {
+    inverse_depth = max(eigen.inverse_depth(start), eigen.inverse_depth(end))
+    if inverse_depth < 1.0 / deepest_mm { continue }
+
+    @pieces.push(Piece {
+      depth: round_down((1.0 - sag) / inverse_depth),
+      from: End { hz: from.hz, phase: eigen.phase(start) },
+      to: End { hz: to.hz, phase: eigen.phase(end) },
+    })
+  }
+}
+
+// The eigenvalues come in order of size, which changes where the curves cross. So each is joined to
+// the one that it's nearer to.
+fn pair_up(from: Sample, to: Sample) -> [(Complex, Complex); 2] {
+  [a, b] = from.eigenvalues
+  [c, d] = to.eigenvalues
+  straight = a.minus(c).magnitude() + b.minus(d).magnitude()
+  crossed = a.minus(d).magnitude() + b.minus(c).magnitude()
+  if straight <= crossed { [(a, c), (b, d)] } else { [(a, d), (b, c)] }
+}
+
+fn is_too_far(start: Complex, end: Complex) -> Bool {
+  if end.minus(start).magnitude() > eigenvalue_step * start.magnitude() { return true }
+
+  (from, to) = (eigen.inverse_depth(start), eigen.inverse_depth(end))
+  larger = max(from, to)
+  larger > 0.0 and (to - from).abs() > depth_step * max(larger, 1.0 / precise_to_mm)
+}
+
+fn round_down(mm: F64) -> Millimetres {
+  micrometres = (mm * 1000.0).floor().to_int(0, 1_000_000_000)
+    else panic("a piece's depth is positive, and no more than deepest_mm")
+  units.Thousandths.units(micrometres)
+}
