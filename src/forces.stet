@@ -2,6 +2,7 @@
 // is that of Altintas and Budak, "Analytical prediction of stability lobes in milling" (1995).
 import math { pi, tau }
 import ./job { Job }
+import ./motor
 import ./units
 
 // Where a tooth enters and leaves the work, in radians clockwise from the y axis.
@@ -35,4 +36,16 @@ pub fn force_matrix(job: Job) -> ForceMatrix {
     yx: radial * cosine + tangential * (arc - sine),
     yy: -tangential * cosine - radial * (arc + sine),
   }
+}
+
+// The mean torque for each micrometre of depth, from shearing the chips and from rubbing. It's
+// rounded up, so that the motor is never credited with too deep a cut.
+pub fn load(job: Job) -> motor.Load {
+  Engagement { entry, exit } = engagement(job)
+  shearing =
+    job.material.tangential_n_per_mm2 * job.cut.feed_per_tooth_mm * units.to_float(job.cut.width_mm)
+  rubbing =
+    job.material.edge_n_per_mm * (exit - entry) * units.to_float(job.cutter.diameter_mm) / 2.0
+  newtons = F64(job.cutter.teeth) * (shearing + rubbing) / tau
+  (newtons * 1000.0).ceil().to_int(1) else panic("a job's ranges keep its load within an Int")
 }

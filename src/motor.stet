@@ -1,0 +1,92 @@
+// What the motor can drive. Torques here are whole nanonewton metres, so that a depth in
+// micrometres times a load gives one exactly.
+import ./job { Spindle, TorquePoint }
+import ./units { Kilowatts, Speed, Thousandths }
+
+// The mean torque that a cut needs for each micrometre of its depth.
+pub type Load = Int where it >= 1
+type Torque = Int where 0 <= it <= 1_000_000_000_000_000_000
+
+spec fn torque_of(point: TorquePoint) -> Int { point.torque_nm.units * 1_000_000 }
+
+// Whether a torque is under both straight lines between two points: that of torque, and of power.
+spec fn is_under(low: TorquePoint, high: TorquePoint, rpm: Int, torque: Int) -> Bool {
+  span = high.rpm - low.rpm
+  (from_low, from_high) = (torque_of(low) * (high.rpm - rpm), torque_of(high) * (rpm - low.rpm))
+  torque * span <= from_low + from_high
+    and torque * rpm * span <= from_low * low.rpm + from_high * high.rpm
+}
+
+// One revolution a minute is just under 0.10472 radians a second.
+spec fn is_within_rating(rating: Kilowatts, rpm: Int, torque: Int) -> Bool {
+  torque * rpm * 10_472 <= rating.units * 100_000_000_000_000
+}
+
+pub spec fn can_drive(spindle: Spindle, rpm: Int, torque: Int) -> Bool {
+  curve = spindle.torque_curve
+  is_on_curve = any i in 1..curve.size {
+    curve[i - 1].rpm <= rpm <= curve[i].rpm and is_under(curve[i - 1], curve[i], rpm, torque)
+  }
+
+  is_on_curve and if spindle.max_power_kw is some(rating) { is_within_rating(rating, rpm, torque) }
+}
+
+// Where the power is constant, torque falls along a hyperbola, and a straight line between two
+// points would promise more than the motor has.
+fn torque_between(low: TorquePoint, high: TorquePoint, rpm: Speed) -> Torque {
+  require low.rpm < high.rpm, low.rpm <= rpm <= high.rpm
+
+  claim is_under(low, high, rpm, result) and not is_under(low, high, rpm, result + 1)
+
+  // The motor is never asked for more torque, or more power, than it has at both points.
+  claim result <= max(torque_of(low), torque_of(high))
+  claim result * rpm <= max(torque_of(low) * low.rpm, torque_of(high) * high.rpm)
+
+  span = i128(high.rpm - low.rpm)
+  from_low = i128(low.torque_nm.units) * 1_000_000 * i128(high.rpm - rpm)
+  from_high = i128(high.torque_nm.units) * 1_000_000 * i128(rpm - low.rpm)
+  by_torque = (from_low + from_high) / span
+  by_power = (from_low * i128(low.rpm) + from_high * i128(high.rpm)) / (span * i128(rpm))
+  torque = Int(min(by_torque, by_power))
+  proof mean_is_under_larger(
+    torque * rpm,
+    torque_of(low) * low.rpm,
+    torque_of(high) * high.rpm,
+    high.rpm - rpm,
+    rpm - low.rpm,
+  )
+
+  torque
+}
+
+proof fn mean_is_under_larger(value: Int, a: Int, b: Int, a_weight: Int, b_weight: Int) {
+  require a_weight >= 0, b_weight >= 0, a_weight + b_weight > 0
+  require value * (a_weight + b_weight) <= a * a_weight + b * b_weight
+
+  claim value <= max(a, b)
+}
+
+fn within_rating(torque: Torque, rating: Kilowatts, rpm: Speed) -> Torque {
+  claim result <= torque and is_within_rating(rating, rpm, result)
+  claim result == torque or not is_within_rating(rating, rpm, result + 1)
+
+  Int(min(i128(torque), i128(rating.units) * 100_000_000_000_000 / i128(rpm * 10_472)))
+}
+
+// Returns the depth in mm at which the cut takes all that the motor has.
+pub fn deepest_cut(spindle: Spindle, rpm: Speed, load: Load) -> Thousandths {
+  require spindle.min_rpm <= rpm <= spindle.max_rpm
+
+  claim result >= 0
+  claim every depth: Int {
+    if 0 <= depth <= result.units { can_drive(spindle, rpm, depth * load) }
+  }
+
+  curve = spindle.torque_curve
+  var above = 1
+  while curve[above].rpm < rpm { above += 1 }
+
+  var torque = torque_between(curve[above - 1], curve[above], rpm)
+  if spindle.max_power_kw is some(rating) { torque = within_rating(torque, rating, rpm) }
+  Thousandths.units(torque / load)
+}
