@@ -1,15 +1,24 @@
 import cli
 import io
 import system
+import ./advice
 import ./job
 import ./report
+import ./sheet
+import ./units { Percent }
 
 // Maps the deepest chatter-free cut at each spindle speed, and lists the most productive settings.
 data Options {
-  job: cli.File,  // a JSON file with the cutter, modes, material, cut and spindle
+  job: cli.File,         // a JSON file with the cutter, modes, material, cut and spindle
+  margin: Percent = 20,  // how far to stay below the lobes
+  csv: cli.File?,        // save the limits at every speed
 }
 
-Options is cli.Cli { job as "JOB" }
+Options is cli.Cli {
+  job as "JOB"
+  margin as "--margin PERCENT"
+  csv as "--csv FILE"
+}
 
 type Failure = bad_input(Text) | write_failed(Text)
 
@@ -18,8 +27,23 @@ fn read_job(file: cli.File) -> job.Job {
   job.parse(source) catch e { fail Failure.bad_input("{file.text()}: {e}") }
 }
 
+fn save(file: cli.File, text: Str, job_file: cli.File) {
+  is_the_job = io.is_same_file(file.path(), job_file.path()) catch e {
+    fail Failure.write_failed("{e}")
+  }
+
+  if is_the_job {
+    fail Failure.bad_input("{file.text()} would overwrite the job")
+  }
+
+  io.save_or_print(file.path(), add => add(text)) catch e { fail Failure.write_failed("{e}") }
+}
+
 fn run(options: Options) {
-  for line in report.describe_job(read_job(options.job)) { Console.print(line) }
+  entered = read_job(options.job)
+  rows = advice.rows(entered, advice.solve(entered), options.margin)
+  if options.csv is some(file) { save(file, sheet.text(rows), options.job) }
+  for line in report.describe_job(entered) { Console.print(line) }
 }
 
 fn report_error(exit_code: u8, message: Str) -> u8 {

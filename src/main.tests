@@ -1,9 +1,11 @@
 // These tests run the real main on a simulated machine.
-import server/scenarios { CommandResult, run_command, write_file }
+import server/scenarios { CommandResult, read_file, run_command, write_file }
 import ./samples
 
+// The example has a narrower range of speeds here, to keep the tests quick.
 fn with_tool(scene: fn()) {
-  scenarios.run(main, autostart: false, files: [("job.json", samples.aluminium_json)], scene)
+  source = samples.aluminium_json.replace(`"min_rpm": 3000`, `"min_rpm": 23000`)
+  scenarios.run(main, autostart: false, files: [("job.json", source)], scene)
 }
 
 test "the report begins with the job" with scenarios {
@@ -32,5 +34,37 @@ test "a job that's missing or wrong exits with 2" with scenarios {
       exit_code: 2,
       stderr: "chatter-map: job.json: \"cutter.teeth\": must be 1 to 1000\n",
     }
+  })
+}
+
+test "the CSV has a line for each speed" with scenarios {
+  with_tool(() => {
+    expect run_command("job.json --margin 50 --csv map.csv").exit_code == 0
+    saved = read_file("map.csv") else panic("it was saved")
+    lines = saved.lines()
+    expect lines.size == 1002
+    expect lines[0] == "rpm,chatter_limit_mm,motor_limit_mm,recommended_mm,limited_by"
+    expect lines[1001] == "24000,4.803,5.177,2.401,chatter"
+  })
+}
+
+test "an output never replaces the job" with scenarios {
+  with_tool(() => {
+    before = read_file("job.json")
+    expect run_command("job.json --csv ./job.json")
+      == CommandResult { exit_code: 2, stderr: "chatter-map: ./job.json would overwrite the job\n" }
+    expect read_file("job.json") == before
+  })
+}
+
+test "an output that can't be saved exits with 3" with scenarios {
+  with_tool(() => {
+    expect run_command("job.json --csv nowhere/map.csv").exit_code == 3
+  })
+}
+
+test "a margin out of range is refused" with scenarios {
+  with_tool(() => {
+    expect run_command("job.json --margin {each("100", "-1", "ten")}").exit_code == 2
   })
 }

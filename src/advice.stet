@@ -1,0 +1,97 @@
+// The depth to recommend at each speed.
+import ./boundary { Boundary }
+import ./forces
+import ./job { Job }
+import ./lobes
+import ./motor { Load }
+import ./units { Millimetres, Percent, Speed, Thousandths }
+
+// What stops a cut from going deeper.
+pub type Limit = chatter | motor | flutes
+
+pub data Advice { chatter_limit: Millimetres, depth: Millimetres, limited_by: Limit }
+
+// `advice` is none at a speed that the sweep didn't cover.
+pub data Row { rpm: Speed, motor_limit: Thousandths, advice: Advice? }
+
+// All that's worked out once for a job.
+pub data Solution { lobes: Boundary, load: Load }
+
+pub fn solve(job: Job) -> Solution {
+  Solution {
+    lobes: boundary.merge(lobes.trace(forces.force_matrix(job), job.modes)),
+    load: forces.load(job),
+  }
+}
+
+spec fn clears(computed: Boundary, period: F64, margin: Percent, depth: Millimetres) -> Bool {
+  every piece in computed.pieces {
+    if piece.reaches(period) {
+      depth.units * 10_000 <= piece.depth.units * (10_000 - margin.units)
+    }
+  }
+}
+
+// The rules for a recommended setting.
+pub spec fn is_safe(
+  job: Job,
+  solution: Solution,
+  margin: Percent,
+  rpm: Speed,
+  depth: Millimetres,
+) -> Bool {
+  period = lobes.tooth_period(job.cutter.teeth, rpm)
+  job.spindle.min_rpm <= rpm <= job.spindle.max_rpm
+    and clears(solution.lobes, period, margin, depth)
+    and motor.can_drive(job.spindle, rpm, depth.units * solution.load)
+    and depth <= job.cutter.flute_length_mm
+    and any piece in solution.lobes.pieces {
+      piece.reaches(period) and boundary.is_swept(piece, job.sweep)
+    }
+}
+
+fn less_margin(depth: Millimetres, margin: Percent) -> Millimetres {
+  Thousandths.units(depth.units * (10_000 - margin.units) / 10_000)
+}
+
+fn row_at(job: Job, solution: Solution, margin: Percent, rpm: Speed) -> Row {
+  require job.spindle.min_rpm <= rpm <= job.spindle.max_rpm
+
+  claim result.rpm == rpm
+  claim if result.advice is some(advice) { is_safe(job, solution, margin, rpm, advice.depth) }
+
+  // With any margin, a cut is never made right on the boundary.
+  claim if result.advice is some(advice) and margin > 0 and advice.depth > 0 {
+    advice.depth < advice.chatter_limit
+  }
+
+  period = lobes.tooth_period(job.cutter.teeth, rpm)
+  motor_limit = motor.deepest_cut(job.spindle, rpm, solution.load)
+  chatter_limit = solution.lobes.limit(period, job.sweep)
+    else return Row { rpm, motor_limit, advice: none }
+
+  var depth = less_margin(chatter_limit, margin), limited_by = Limit.chatter
+  if motor_limit < depth {
+    depth = motor_limit
+    limited_by = :motor
+  }
+
+  if job.cutter.flute_length_mm < depth {
+    depth = job.cutter.flute_length_mm
+    limited_by = :flutes
+  }
+
+  Row { rpm, motor_limit, advice: Advice { chatter_limit, depth, limited_by } }
+}
+
+// Returns a row for each whole speed that the spindle has, from the slowest up.
+pub fn rows(job: Job, solution: Solution, margin: Percent) -> List<Row> {
+  claim result.size == job.spindle.max_rpm - job.spindle.min_rpm + 1
+  claim every i, row in result { row.rpm == job.spindle.min_rpm + i }
+  claim every row in result {
+    if row.advice is some(advice) { is_safe(job, solution, margin, row.rpm, advice.depth) }
+  }
+
+  slowest = job.spindle.min_rpm
+  List.filled_by(job.spindle.max_rpm - slowest + 1, i => row_at(job, solution, margin, slowest + i))
+}

@@ -1,0 +1,30 @@
+import ./samples
+
+fn advice_at(job: Job, margin: Percent, rpm: Speed) -> Advice {
+  row_at(job, solve(job), margin, rpm).advice else panic("the speed is covered")
+}
+
+test "the margin comes off the chatter limit" {
+  expect advice_at(samples.benchmark(), 0, 15_960)
+    == Advice { chatter_limit: 0.297, depth: 0.297, limited_by: :chatter }
+  expect advice_at(samples.benchmark(), 20, 15_960)
+    == Advice { chatter_limit: 0.297, depth: 0.237, limited_by: :chatter }
+}
+
+test "the motor and the flutes limit a cut that wouldn't chatter" {
+  var sample = samples.benchmark()
+  sample.modes[0].stiffness_n_per_um = 1000.0
+  expect advice_at(sample, 20, 15_960) is Advice { depth: 10, limited_by: :flutes, .. }
+
+  // Each millimetre takes 0.191 Nm, and the motor has 10.
+  sample.cutter.flute_length_mm = 100
+  advice = advice_at(sample, 20, 15_960)
+  expect advice.depth == 52.359 and advice.limited_by == :motor
+}
+
+test "a speed that the sweep didn't cover has no advice" {
+  sample = Job { ..samples.benchmark(), sweep: job.Sweep { from_hz: 925.0, to_hz: 950.0 } }
+  all = rows(sample, solve(sample), 20)
+  expect all[16_000 - 5000].advice is not none
+  expect all[24_000 - 5000].advice is none
+}
