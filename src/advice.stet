@@ -4,22 +4,31 @@ import ./forces
 import ./job { Job }
 import ./lobes
 import ./motor { Load }
+import ./tolerance
 import ./units { Millimetres, Percent, Speed, Thousandths }
 
 // What stops a cut from going deeper.
 pub type Limit = chatter | motor | flutes
 
-pub data Advice { chatter_limit: Millimetres, depth: Millimetres, limited_by: Limit }
+pub data Advice {
+  chatter_limit: Millimetres,
+  tolerant_limit: Millimetres,  // The lowest that frequency errors could bring the chatter limit.
+  depth: Millimetres,
+  limited_by: Limit,
+}
 
 // `advice` is none at a speed that the sweep didn't cover.
 pub data Row { rpm: Speed, motor_limit: Thousandths, advice: Advice? }
 
 // All that's worked out once for a job.
-pub data Solution { lobes: Boundary, load: Load }
+// `shifted_lobes` are those that frequency errors could bring.
+pub data Solution { lobes: Boundary, shifted_lobes: Boundary, load: Load }
 
-pub fn solve(job: Job) -> Solution {
+pub fn solve(job: Job, frequency_error: Percent) -> Solution {
+  matrix = forces.force_matrix(job)
   Solution {
-    lobes: boundary.merge(lobes.trace(forces.force_matrix(job), job.modes)),
+    lobes: boundary.merge(lobes.trace(matrix, job.modes)),
+    shifted_lobes: boundary.merge(tolerance.trace(matrix, job.modes, frequency_error)),
     load: forces.load(job),
   }
 }
@@ -43,6 +52,7 @@ pub spec fn is_safe(
   period = lobes.tooth_period(job.cutter.teeth, rpm)
   job.spindle.min_rpm <= rpm <= job.spindle.max_rpm
     and clears(solution.lobes, period, margin, depth)
+    and clears(solution.shifted_lobes, period, margin, depth)
     and motor.can_drive(job.spindle, rpm, depth.units * solution.load)
     and depth <= job.cutter.flute_length_mm
     and any piece in solution.lobes.pieces {
@@ -70,7 +80,12 @@ fn row_at(job: Job, solution: Solution, margin: Percent, rpm: Speed) -> Row {
   chatter_limit = solution.lobes.limit(period, job.sweep)
     else return Row { rpm, motor_limit, advice: none }
 
-  var depth = less_margin(chatter_limit, margin), limited_by = Limit.chatter
+  var tolerant_limit = chatter_limit
+  if solution.shifted_lobes.lowest(period) is some(piece) {
+    tolerant_limit = min(tolerant_limit, piece.depth)
+  }
+
+  var depth = less_margin(tolerant_limit, margin), limited_by = Limit.chatter
   if motor_limit < depth {
     depth = motor_limit
     limited_by = :motor
@@ -81,7 +96,7 @@ fn row_at(job: Job, solution: Solution, margin: Percent, rpm: Speed) -> Row {
     limited_by = :flutes
   }
 
-  Row { rpm, motor_limit, advice: Advice { chatter_limit, depth, limited_by } }
+  Row { rpm, motor_limit, advice: Advice { chatter_limit, tolerant_limit, depth, limited_by } }
 }
 
 // Returns a row for each whole speed that the spindle has, from the slowest up.

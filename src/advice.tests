@@ -1,14 +1,14 @@
 import ./samples
 
 fn advice_at(job: Job, margin: Percent, rpm: Speed) -> Advice {
-  row_at(job, solve(job), margin, rpm).advice else panic("the speed is covered")
+  row_at(job, solve(job, 0), margin, rpm).advice else panic("the speed is covered")
 }
 
 test "the margin comes off the chatter limit" {
   expect advice_at(samples.benchmark(), 0, 15_960)
-    == Advice { chatter_limit: 0.297, depth: 0.297, limited_by: :chatter }
+    == Advice { chatter_limit: 0.297, tolerant_limit: 0.297, depth: 0.297, limited_by: :chatter }
   expect advice_at(samples.benchmark(), 20, 15_960)
-    == Advice { chatter_limit: 0.297, depth: 0.237, limited_by: :chatter }
+    == Advice { chatter_limit: 0.297, tolerant_limit: 0.297, depth: 0.237, limited_by: :chatter }
 }
 
 test "the motor and the flutes limit a cut that wouldn't chatter" {
@@ -24,7 +24,14 @@ test "the motor and the flutes limit a cut that wouldn't chatter" {
 
 test "a speed that the sweep didn't cover has no advice" {
   sample = Job { ..samples.benchmark(), sweep: job.Sweep { from_hz: 925.0, to_hz: 950.0 } }
-  all = rows(sample, solve(sample), 20)
+  all = rows(sample, solve(sample, 2), 20)
   expect all[16_000 - 5000].advice is not none
   expect all[24_000 - 5000].advice is none
+}
+
+test "the margin comes off the limit that frequency errors could bring" {
+  sample = samples.benchmark()
+  advice = row_at(sample, solve(sample, 2), 50, 13_000).advice else panic("the speed is covered")
+  expect advice.tolerant_limit < advice.chatter_limit
+  expect advice.depth.units == advice.tolerant_limit.units / 2
 }

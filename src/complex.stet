@@ -4,6 +4,8 @@ pub data Complex { re: F64, im: F64 }
 
 pub const zero = Complex { re: 0.0, im: 0.0 }
 
+pub fn unit(angle: F64) -> Complex { Complex { re: angle.cos(), im: angle.sin() } }
+
 pub fn Complex.plus(self, other: Complex) -> Complex {
   Complex { re: @re + other.re, im: @im + other.im }
 }
@@ -18,6 +20,14 @@ pub fn Complex.scaled(self, factor: F64) -> Complex {
 
 pub fn Complex.times(self, other: Complex) -> Complex {
   Complex { re: @re * other.re - @im * other.im, im: @re * other.im + @im * other.re }
+}
+
+// As vectors in the plane.
+pub fn Complex.dot(self, other: Complex) -> F64 { @re * other.re + @im * other.im }
+pub fn Complex.cross(self, other: Complex) -> F64 { @re * other.im - @im * other.re }
+
+pub fn Complex.toward(self, other: Complex, share: F64) -> Complex {
+  @plus(other.minus(self).scaled(share))
 }
 
 pub fn Complex.reciprocal(self) -> Complex {

@@ -37,14 +37,14 @@ pub fn Piece.reaches(self, period: F64) -> Bool {
   max(from, to).floor() >= max(min(from, to), 0.0)
 }
 
-data Sample { hz: F64, eigenvalues: [Complex; 2] }
+data Sample { hz: F64, eigenvalues: (Complex, Complex) }
 type Tracer { forces: ForceMatrix, modes: [Mode], pieces: List<Piece> = [] }
 
 // Returns the pieces for all frequencies from zero up to where no more lobes can arise.
 pub fn trace(forces: ForceMatrix, modes: [Mode]) -> List<Piece> {
   var tracer = Tracer { forces, modes }
   var last = tracer.sample(0.0)
-  while not tracer.is_past_all_lobes(last.hz) {
+  while not is_past_all_lobes(forces, modes, last.hz) {
     next = tracer.sample(last.hz + step_hz(modes, last.hz))
     tracer.add_between(last, next, max_halvings)
     last = next
@@ -64,22 +64,21 @@ fn step_hz(modes: [Mode], hz: F64) -> F64 {
 }
 
 fn Tracer.sample(self, hz: F64) -> Sample {
-  (first, second) = eigen.eigenvalues(@forces, @modes, hz)
-  Sample { hz, eigenvalues: [first, second] }
+  Sample { hz, eigenvalues: eigen.eigenvalues(@forces, @modes, hz) }
 }
 
 // Above the modes the compliance only falls, and no eigenvalue is larger than its matrix's norm.
-fn Tracer.is_past_all_lobes(self, hz: F64) -> Bool {
-  if @modes.any(mode => hz < 2.0 * mode.frequency_hz) { return false }
+pub fn is_past_all_lobes(forces: ForceMatrix, modes: [Mode], hz: F64) -> Bool {
+  if modes.any(mode => hz < 2.0 * mode.frequency_hz) { return false }
 
-  force = @forces.xx.abs() + @forces.xy.abs() + @forces.yx.abs() + @forces.yy.abs()
-  x = eigen.compliance(@modes, :x, hz).magnitude()
-  y = eigen.compliance(@modes, :y, hz).magnitude()
+  force = forces.xx.abs() + forces.xy.abs() + forces.yx.abs() + forces.yy.abs()
+  x = eigen.compliance(modes, :x, hz).magnitude()
+  y = eigen.compliance(modes, :y, hz).magnitude()
   eigen.inverse_depth(Complex { re: force * max(x, y), im: 0.0 }) < 1.0 / deepest_mm
 }
 
 fn Tracer.add_between(edit self, from: Sample, to: Sample, halvings_left: Int) {
-  curves = pair_up(from, to)
+  curves = eigen.pair_up(from.eigenvalues, to.eigenvalues)
   if halvings_left > 0 and curves.any(((start, end)) => is_too_far(start, end)) {
     middle = @sample((from.hz + to.hz) / 2.0)
     @add_between(from, middle, halvings_left - 1)
@@ -89,24 +88,13 @@ fn Tracer.add_between(edit self, from: Sample, to: Sample, halvings_left: Int) {
 
   for (start, end) in curves {
     inverse_depth = max(eigen.inverse_depth(start), eigen.inverse_depth(end))
-    if inverse_depth < 1.0 / deepest_mm { continue }
-
+    depth = depth_of(inverse_depth, sag) else continue
     @pieces.push(Piece {
-      depth: round_down((1.0 - sag) / inverse_depth),
+      depth,
       from: End { hz: from.hz, phase: eigen.phase(start) },
       to: End { hz: to.hz, phase: eigen.phase(end) },
     })
   }
-}
-
-// The eigenvalues come in order of size, which changes where the curves cross. So each is joined to
-// the one that it's nearer to.
-fn pair_up(from: Sample, to: Sample) -> [(Complex, Complex); 2] {
-  [a, b] = from.eigenvalues
-  [c, d] = to.eigenvalues
-  straight = a.minus(c).magnitude() + b.minus(d).magnitude()
-  crossed = a.minus(d).magnitude() + b.minus(c).magnitude()
-  if straight <= crossed { [(a, c), (b, d)] } else { [(a, d), (b, c)] }
 }
 
 fn is_too_far(start: Complex, end: Complex) -> Bool {
@@ -117,8 +105,11 @@ fn is_too_far(start: Complex, end: Complex) -> Bool {
   larger > 0.0 and (to - from).abs() > depth_step * max(larger, 1.0 / precise_to_mm)
 }
 
-fn round_down(mm: F64) -> Millimetres {
-  micrometres = (mm * 1000.0).floor().to_int(0, 1_000_000_000)
+// Rounds down to a micrometre, and returns none where no depth worth keeping chatters.
+pub fn depth_of(inverse_depth: F64, lowered_by: F64) -> Millimetres? {
+  if inverse_depth < 1.0 / deepest_mm { return none }
+
+  micrometres = (1000.0 * (1.0 - lowered_by) / inverse_depth).floor().to_int(0, 1_000_000_000)
     else panic("a piece's depth is positive, and no more than deepest_mm")
   units.Thousandths.units(micrometres)
 }

@@ -9,14 +9,16 @@ import ./units { Percent }
 
 // Maps the deepest chatter-free cut at each spindle speed, and lists the most productive settings.
 data Options {
-  job: cli.File,         // a JSON file with the cutter, modes, material, cut and spindle
-  margin: Percent = 20,  // how far to stay below the lobes
-  csv: cli.File?,        // save the limits at every speed
+  job: cli.File,           // a JSON file with the cutter, modes, material, cut and spindle
+  margin: Percent = 20,    // how far to stay below the lobes
+  tolerance: Percent = 2,  // how far each natural frequency may be off
+  csv: cli.File?,          // save the limits at every speed
 }
 
 Options is cli.Cli {
   job as "JOB"
   margin as "--margin PERCENT"
+  tolerance as "--tolerance PERCENT"
   csv as "--csv FILE"
 }
 
@@ -41,7 +43,7 @@ fn save(file: cli.File, text: Str, job_file: cli.File) {
 
 fn run(options: Options) {
   entered = read_job(options.job)
-  rows = advice.rows(entered, advice.solve(entered), options.margin)
+  rows = advice.rows(entered, advice.solve(entered, options.tolerance), options.margin)
   if options.csv is some(file) { save(file, sheet.text(rows), options.job) }
   for line in report.describe_job(entered) { Console.print(line) }
 }

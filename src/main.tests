@@ -39,12 +39,13 @@ test "a job that's missing or wrong exits with 2" with scenarios {
 
 test "the CSV has a line for each speed" with scenarios {
   with_tool(() => {
-    expect run_command("job.json --margin 50 --csv map.csv").exit_code == 0
+    expect run_command("job.json --margin 50 --tolerance 0 --csv map.csv").exit_code == 0
     saved = read_file("map.csv") else panic("it was saved")
     lines = saved.lines()
     expect lines.size == 1002
-    expect lines[0] == "rpm,chatter_limit_mm,motor_limit_mm,recommended_mm,limited_by"
-    expect lines[1001] == "24000,4.803,5.177,2.401,chatter"
+    expect lines[0]
+      == "rpm,chatter_limit_mm,tolerant_limit_mm,motor_limit_mm,recommended_mm,limited_by"
+    expect lines[1001] == "24000,4.803,4.803,5.177,2.401,chatter"
   })
 }
 

@@ -1,0 +1,114 @@
+// The lobes that the tool may have if each of its natural frequencies is a little off.
+//
+// Trying chosen errors would miss the worst, which often lies between them. So for each narrow band
+// of chatter frequencies, this takes all the compliances that the errors allow, and finds the
+// shallowest chatter that they give at each phase. An eigenvalue is analytic in the compliances,
+// so its extremes come from their outlines.
+import math { pi }
+import parallel
+import ./complex { Complex }
+import ./eigen
+import ./forces { ForceMatrix }
+import ./job { Mode }
+import ./lobes { End, Piece }
+import ./outline
+import ./units { Percent }
+
+// A band's width near a mode, as a share of its frequency, and elsewhere, as a share of its
+// distance from the nearest mode.
+const near_width = 0.002
+const far_width = 0.01
+
+// Phases are sorted into this many slots. A ray is the eigenvalues' heading where a slot begins.
+const slots = 512
+const rays = List.filled_by(slots, i => complex.unit(pi * (F64(i) / F64(slots) - 0.5)))
+
+// Outlines and eigenvalues are followed in straight steps, which cut corners by less than this.
+const sag = 0.005
+
+data Band { from_hz: F64, to_hz: F64 }
+
+pub fn trace(forces: ForceMatrix, modes: [Mode], tolerance: Percent) -> List<Piece> {
+  if tolerance == 0 { return [] }
+
+  error = F64(tolerance.units) / 10_000.0
+  traced = parallel.map(bands(forces, modes, error), band => trace_band(forces, modes, error, band))
+  traced.flat_map(pieces => pieces)
+}
+
+fn bands(forces: ForceMatrix, modes: [Mode], error: F64) -> List<Band> {
+  var found = List<Band>(), hz = 0.0
+  while not lobes.is_past_all_lobes(forces, modes, hz / (1.0 + error)) {
+    var nearest = F64.infinity()
+    for mode in modes {
+      nearest = min(nearest, (hz - mode.frequency_hz).abs() - error * mode.frequency_hz)
+    }
+
+    next = hz + max(near_width * hz, far_width * nearest)
+    found.push(Band { from_hz: hz, to_hz: next })
+    hz = next
+  }
+
+  found
+}
+
+fn trace_band(forces: ForceMatrix, modes: [Mode], error: F64, band: Band) -> List<Piece> {
+  // Raising a mode's frequency does the same as driving it more slowly.
+  (slowest, fastest) = (band.from_hz / (1.0 + error), band.to_hz / (1.0 - error))
+  xs = outline.around(modes, :x, slowest, fastest)
+  ys = outline.around(modes, :y, slowest, fastest)
+
+  var worst = Worst {}
+  for x in xs { worst.follow(ys.map(y => eigen.solve(forces, x, y))) }
+  for y in ys { worst.follow(xs.map(x => eigen.solve(forces, x, y))) }
+
+  // A piece runs between the corners of its slot that have the fewest and the most waves.
+  var pieces = List<Piece>()
+  for slot, inverse_depth in worst.inverse_depths {
+    depth = lobes.depth_of(inverse_depth, sag) else continue
+    pieces.push(Piece {
+      depth,
+      from: End { hz: band.from_hz, phase: F64(slot + 1) / F64(slots) },
+      to: End { hz: band.to_hz, phase: F64(slot) / F64(slots) },
+    })
+  }
+
+  pieces
+}
+
+// The shallowest chatter that's been seen in each slot of phase.
+type Worst { inverse_depths: [F64; slots] = [0.0; slots] }
+
+fn Worst.follow(edit self, path: [(Complex, Complex)]) {
+  for i in 1..path.size {
+    for (start, end) in eigen.pair_up(path[i - 1], path[i]) { @add_line(start, end) }
+  }
+}
+
+// Along a straight line, the worst point in a slot is at an end or on a ray.
+fn Worst.add_line(edit self, start: Complex, end: Complex) {
+  if start.re <= 0.0 and end.re <= 0.0 { return }
+
+  (first, last) = (slot_of(start), slot_of(end))
+  @add(first, start)
+  @add(last, end)
+  for slot in min(first, last) + 1..=max(first, last) {
+    (before, after) = (start.cross(rays[slot]), end.cross(rays[slot]))
+    if before * after > 0.0 or before == after { continue }
+
+    crossing = start.toward(end, before / (before - after))
+    @add(slot - 1, crossing)
+    @add(slot, crossing)
+  }
+}
+
+type Slot = Int where 0 <= it < slots
+
+fn Worst.add(edit self, slot: Slot, eigenvalue: Complex) {
+  @inverse_depths[slot] = max(@inverse_depths[slot], eigen.inverse_depth(eigenvalue))
+}
+
+// An eigenvalue that can't chatter has a phase outside 0 to 1, and gets the nearer end's slot.
+fn slot_of(eigenvalue: Complex) -> Slot {
+  (eigen.phase(eigenvalue) * F64(slots)).floor().to_int_clamped(0, slots - 1)
+}
