@@ -3,6 +3,7 @@ import io
 import system
 import ./advice
 import ./job
+import ./picks
 import ./report
 import ./sheet
 import ./units { Percent }
@@ -12,6 +13,7 @@ data Options {
   job: cli.File,           // a JSON file with the cutter, modes, material, cut and spindle
   margin: Percent = 20,    // how far to stay below the lobes
   tolerance: Percent = 2,  // how far each natural frequency may be off
+  top: picks.Count = 5,    // the most speeds to list
   csv: cli.File?,          // save the limits at every speed
 }
 
@@ -19,6 +21,7 @@ Options is cli.Cli {
   job as "JOB"
   margin as "--margin PERCENT"
   tolerance as "--tolerance PERCENT"
+  top as "--top N"
   csv as "--csv FILE"
 }
 
@@ -41,11 +44,22 @@ fn save(file: cli.File, text: Str, job_file: cli.File) {
   io.save_or_print(file.path(), add => add(text)) catch e { fail Failure.write_failed("{e}") }
 }
 
+fn print_paragraphs(paragraphs: [List<Text>]) {
+  Console.print(
+    paragraphs.filter(lines => not lines.is_empty()).map(lines => lines.join("\n")).join("\n\n")
+  )
+}
+
 fn run(options: Options) {
   entered = read_job(options.job)
   rows = advice.rows(entered, advice.solve(entered, options.tolerance), options.margin)
   if options.csv is some(file) { save(file, sheet.text(rows), options.job) }
-  for line in report.describe_job(entered) { Console.print(line) }
+
+  print_paragraphs([
+    report.describe_job(entered) + [report.describe_allowances(options.margin, options.tolerance)],
+    report.list_picks(entered, picks.best(rows, options.top)),
+    report.list_unknown(rows),
+  ])
 }
 
 fn report_error(exit_code: u8, message: Str) -> u8 {

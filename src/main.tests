@@ -17,6 +17,34 @@ test "the report begins with the job" with scenarios {
   })
 }
 
+test "the picks are listed with what they ask of the machine" with scenarios {
+  with_tool(() => {
+    write_file("job.json", samples.aluminium_json.replace(`"min_rpm": 3000`, `"min_rpm": 24000`))
+    expect run_command("job.json --margin 50 --tolerance 0").stdout.ends_with("""
+      Depths stay 50% below the lobes, with each frequency off by up to 0%
+
+         speed  depth    feed  removal  torque  power  limited by
+           rpm     mm  mm/min  cm³/min      Nm     kW
+      1  24000  2.401   10800    207.4    1.48   3.73  chatter
+
+      """)
+  })
+}
+
+test "speeds that the sweep didn't cover are listed, and not picked" with scenarios {
+  with_tool(() => {
+    source = read_file("job.json") else panic("it's given")
+    write_file("job.json", source.replace(`"cut":`, `"sweep": {"from_hz": 1, "to_hz": 2}, "cut":`))
+    expect run_command("job.json --tolerance 0").stdout.ends_with("""
+      No speed has a depth that can be recommended.
+
+      Unknown: the sweep didn't cover 1,001 of 1,001 speeds
+        23000-24000 rpm
+
+      """)
+  })
+}
+
 test "a direction with no mode is pointed out" with scenarios {
   with_tool(() => {
     write_file("job.json", samples.aluminium_json.replace(`"y"`, `"x"`))
@@ -64,8 +92,10 @@ test "an output that can't be saved exits with 3" with scenarios {
   })
 }
 
-test "a margin out of range is refused" with scenarios {
+test "an option out of range is refused" with scenarios {
   with_tool(() => {
-    expect run_command("job.json --margin {each("100", "-1", "ten")}").exit_code == 2
+    option = each("--margin", "--tolerance")
+    expect run_command("job.json {option} {each("100", "-1", "ten")}").exit_code == 2
+    expect run_command("job.json --top 0").exit_code == 2
   })
 }

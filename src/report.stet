@@ -1,6 +1,13 @@
 // The text that the command prints.
+import math { tau }
 import printf
+import unicode
+import ./advice { Row }
+import ./forces
 import ./job { Direction, Job }
+import ./units { Percent }
+
+const most_ranges_listed = 4
 
 pub fn describe_job(job: Job) -> List<Text> {
   var lines = List<Text>()
@@ -20,4 +27,60 @@ pub fn describe_job(job: Job) -> List<Text> {
   }
 
   lines
+}
+
+pub fn describe_allowances(margin: Percent, tolerance: Percent) -> Text {
+  "Depths stay {margin.text().without_trailing_zeros()}% below the lobes, "
+    + "with each frequency off by up to {tolerance.text().without_trailing_zeros()}%"
+}
+
+pub fn list_picks(job: Job, picks: [Row]) -> List<Text> {
+  if picks.is_empty() { return ["No speed has a depth that can be recommended."] }
+
+  var table: List<List<Text>> = [
+    ["", "speed", "depth", "feed", "removal", "torque", "power", "limited by"],
+    ["", "rpm", "mm", "mm/min", "cm³/min", "Nm", "kW"],
+  ]
+
+  for i, pick in picks {
+    known = pick.advice else panic("a pick has advice")
+    feed = job.cut.feed_per_tooth_mm * F64(job.cutter.teeth) * F64(pick.rpm)
+    removal = feed * units.to_float(job.cut.width_mm) * units.to_float(known.depth) / 1000.0
+    torque = F64(known.depth.units) * F64(forces.load(job)) / 1e9
+    power = torque * F64(pick.rpm) * tau / 60_000.0
+    table.push([
+      "{i + 1}",
+      "{pick.rpm}",
+      "{known.depth}",
+      feed.to_fixed(0),
+      removal.to_fixed(1),
+      torque.to_fixed(2),
+      power.to_fixed(2),
+      known.limited_by.name,
+    ])
+  }
+
+  aligned = unicode.format_table(table, [:right, :right, :right, :right, :right, :right, :right])
+  aligned.lines().map(line => copy line)
+}
+
+// Returns no lines if every speed is known.
+pub fn list_unknown(rows: [Row]) -> List<Text> {
+  var ranges = List<Text>(), count = 0
+  for run in rows.chunks_by(row => row.advice is none) {
+    (first, last) = (run[0], run[run.size - 1])
+    if first.advice is not none { continue }
+
+    count += run.size
+    ranges.push(if run.size == 1 { "{first.rpm}" } else { "{first.rpm}-{last.rpm}" })
+  }
+
+  if ranges.is_empty() { return [] }
+
+  more = ranges.size - most_ranges_listed
+  rest = if more > 0 { ", and {more.with_noun("more range", "more ranges")}" } else { "" }
+  [
+    "Unknown: the sweep didn't cover {count.with_commas()} of {rows.size.with_noun("speed", "speeds")}",
+    "  {ranges.first_items(most_ranges_listed).join(", ")} rpm{rest}",
+  ]
 }
