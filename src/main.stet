@@ -2,6 +2,7 @@ import cli
 import io
 import system
 import ./advice
+import ./chart
 import ./job
 import ./picks
 import ./report
@@ -53,11 +54,13 @@ fn print_paragraphs(paragraphs: [List<Text>]) {
 fn run(options: Options) {
   entered = read_job(options.job)
   rows = advice.rows(entered, advice.solve(entered, options.tolerance), options.margin)
+  picked = picks.best(rows, options.top)
   if options.csv is some(file) { save(file, sheet.text(rows), options.job) }
 
   print_paragraphs([
     report.describe_job(entered) + [report.describe_allowances(options.margin, options.tolerance)],
-    report.list_picks(entered, picks.best(rows, options.top)),
+    chart.draw(rows, picked),
+    report.list_picks(entered, picked),
     report.list_unknown(rows),
   ])
 }

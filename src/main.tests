@@ -13,6 +13,7 @@ test "the report begins with the job" with scenarios {
     expect run_command("job.json").stdout.starts_with("""
       HSK-A63 24k spindle, 16 mm end mill, Al 7075
       16 mm cutter, 3 teeth, down milling 8 mm wide, 0.15 mm per tooth
+      Depths stay 20% below the lobes, with each frequency off by up to 2%
       """)
   })
 }
@@ -21,8 +22,6 @@ test "the picks are listed with what they ask of the machine" with scenarios {
   with_tool(() => {
     write_file("job.json", samples.aluminium_json.replace(`"min_rpm": 3000`, `"min_rpm": 24000`))
     expect run_command("job.json --margin 50 --tolerance 0").stdout.ends_with("""
-      Depths stay 50% below the lobes, with each frequency off by up to 0%
-
          speed  depth    feed  removal  torque  power  limited by
            rpm     mm  mm/min  cm³/min      Nm     kW
       1  24000  2.401   10800    207.4    1.48   3.73  chatter

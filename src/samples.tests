@@ -1,7 +1,8 @@
 // Jobs that several modules' tests share.
 import random
+import ./advice { Advice, Row }
 import ./job { Job, Mode }
-import ./units { Thousandths }
+import ./units { Millimetres, Thousandths }
 
 pub const aluminium_json: Str = embed "../examples/aluminium.json"
 
@@ -45,4 +46,14 @@ pub fn drawn(seed: u32) -> Job {
   sample.cut.milling = if rng.below(2) == 0 { :up } else { :down }
   sample.cut.width_mm = Thousandths.units(500 * (1 + rng.below(32)))
   sample
+}
+
+// A row for each depth from 1000 rpm up, with the boundary twice as deep. Zero is unknown.
+pub fn rows_of(depths: [Millimetres]) -> List<Row> {
+  List.filled_by(depths.size, i => {
+    depth = depths[i]
+    limit = depth + depth
+    known = Advice { chatter_limit: limit, tolerant_limit: limit, depth, limited_by: :chatter }
+    Row { rpm: 1000 + i, motor_limit: 50, advice: if depth == 0 { none } else { known } }
+  })
 }

@@ -22,6 +22,7 @@ examples=$(dirname "$0")/../examples
 
 expect_exit 0 "$PROGRAM" "$examples/aluminium.json"
 expect_text out '16 mm cutter, 3 teeth'
+expect_text out '░░████1████░░'
 expect_text out '1  18167  7.654    8175    500.6    4.73   9.00  motor'
 expect_text out '2   9113  8.391    4101    275.3    5.19   4.95  chatter'
 
