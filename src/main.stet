@@ -5,6 +5,7 @@ import ./advice
 import ./chart
 import ./job
 import ./picks
+import ./picture
 import ./report
 import ./sheet
 import ./units { Percent }
@@ -16,6 +17,7 @@ data Options {
   tolerance: Percent = 2,  // how far each natural frequency may be off
   top: picks.Count = 5,    // the most speeds to list
   csv: cli.File?,          // save the limits at every speed
+  svg: cli.File?,          // save the map as a picture
 }
 
 Options is cli.Cli {
@@ -24,6 +26,7 @@ Options is cli.Cli {
   tolerance as "--tolerance PERCENT"
   top as "--top N"
   csv as "--csv FILE"
+  svg as "--svg FILE"
 }
 
 type Failure = bad_input(Text) | write_failed(Text)
@@ -33,15 +36,15 @@ fn read_job(file: cli.File) -> job.Job {
   job.parse(source) catch e { fail Failure.bad_input("{file.text()}: {e}") }
 }
 
-fn save(file: cli.File, text: Str, job_file: cli.File) {
-  is_the_job = io.is_same_file(file.path(), job_file.path()) catch e {
-    fail Failure.write_failed("{e}")
+fn refuse_overwriting(output: cli.File?, kept: cli.File?, what: Str) {
+  (some(file), some(other)) = (output, kept) else return
+  is_same = io.is_same_file(file.path(), other.path()) catch e { fail Failure.write_failed("{e}") }
+  if is_same {
+    fail Failure.bad_input("{file.text()} would overwrite {what}")
   }
+}
 
-  if is_the_job {
-    fail Failure.bad_input("{file.text()} would overwrite the job")
-  }
-
+fn save(file: cli.File, text: Str) {
   io.save_or_print(file.path(), add => add(text)) catch e { fail Failure.write_failed("{e}") }
 }
 
@@ -53,12 +56,21 @@ fn print_paragraphs(paragraphs: [List<Text>]) {
 
 fn run(options: Options) {
   entered = read_job(options.job)
+  refuse_overwriting(options.csv, options.job, "the job")
+  refuse_overwriting(options.svg, options.job, "the job")
+
   rows = advice.rows(entered, advice.solve(entered, options.tolerance), options.margin)
   picked = picks.best(rows, options.top)
-  if options.csv is some(file) { save(file, sheet.text(rows), options.job) }
+  heading =
+    report.describe_job(entered) + [report.describe_allowances(options.margin, options.tolerance)]
+
+  // Two new names can't be compared until one of the files is there.
+  if options.csv is some(file) { save(file, sheet.text(rows)) }
+  refuse_overwriting(options.svg, options.csv, "the CSV")
+  if options.svg is some(file) { save(file, picture.svg(heading, rows, picked)) }
 
   print_paragraphs([
-    report.describe_job(entered) + [report.describe_allowances(options.margin, options.tolerance)],
+    heading,
     chart.draw(rows, picked),
     report.list_picks(entered, picked),
     report.list_unknown(rows),

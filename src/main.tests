@@ -79,15 +79,23 @@ test "the CSV has a line for each speed" with scenarios {
 test "an output never replaces the job" with scenarios {
   with_tool(() => {
     before = read_file("job.json")
-    expect run_command("job.json --csv ./job.json")
+    expect run_command("job.json {each("--csv", "--svg")} ./job.json")
       == CommandResult { exit_code: 2, stderr: "chatter-map: ./job.json would overwrite the job\n" }
     expect read_file("job.json") == before
   })
 }
 
+test "the picture never replaces the CSV" with scenarios {
+  with_tool(() => {
+    expect run_command("job.json --tolerance 0 --csv map --svg ./map")
+      == CommandResult { exit_code: 2, stderr: "chatter-map: ./map would overwrite the CSV\n" }
+    expect read_file("map")?.starts_with("rpm,") == true
+  })
+}
+
 test "an output that can't be saved exits with 3" with scenarios {
   with_tool(() => {
-    expect run_command("job.json --csv nowhere/map.csv").exit_code == 3
+    expect run_command("job.json {each("--csv", "--svg")} nowhere/map").exit_code == 3
   })
 }
 

@@ -20,7 +20,9 @@ expect_text() {
 
 examples=$(dirname "$0")/../examples
 
-expect_exit 0 "$PROGRAM" "$examples/aluminium.json"
+expect_exit 0 "$PROGRAM" "$examples/aluminium.json" --csv map.csv --svg map.svg
+expect_text map.csv '18167,'
+expect_text map.svg '1: 18167 rpm, 7.654 mm'
 expect_text out '16 mm cutter, 3 teeth'
 expect_text out '░░████1████░░'
 expect_text out '1  18167  7.654    8175    500.6    4.73   9.00  motor'

@@ -1,0 +1,162 @@
+// Draws the map as an SVG picture, to hand to a customer.
+import markup { Html }
+import ./advice { Row }
+import ./plot { Column, DepthAxis }
+import ./units { Thousandths }
+
+// The plot's size in pixels. Its top left corner is the origin, and the text lies around it.
+const width = 900
+const height = 400
+
+// The legend and the list of picks share a grid under the plot.
+const keys_per_line = 5
+const key_width = width / keys_per_line
+
+const ink = "#1f2933"
+const green = "#8fd0a5"
+const blue = "#1d5fa8"
+const pale_blue = "#e4eefa"
+const orange = "#d9650b"
+const grey = "#d4d7dc"
+
+pub fn svg(heading: [Text], rows: [Row], picks: [Row]) -> Text {
+  require rows.size > 0
+
+  axis = plot.depth_axis(rows)
+  columns = plot.columns(rows, width)
+  top = 30 + 20 * heading.size
+  bottom = 95 + 20 * picks.size.ceil_div(keys_per_line)
+  page: Html = """
+    <svg xmlns="http://www.w3.org/2000/svg" width="{width + 110}" height="{top + height + bottom}"
+      font-family="sans-serif" font-size="13">
+    <rect width="100%" height="100%" fill="white"/>
+    <g transform="translate(75 {top})" fill="{ink}">
+    {titles(heading)}
+    {regions(columns, axis)}
+    {grid(rows, axis)}
+    {curve(0, columns.map(column => column.motor_limit), axis, orange)}
+    {markers(rows, picks, axis)}
+    <text x="{width / 2}" y="{height + 42}" text-anchor="middle">spindle speed, rpm</text>
+    {legend()}
+    </g>
+    </svg>
+    """
+  page.xml()
+}
+
+fn y_of(micrometres: Int, axis: DepthAxis) -> Int {
+  height - min(micrometres, axis.top()) * height / axis.top()
+}
+
+fn titles(heading: [Text]) -> List<Html> {
+  List.filled_by(heading.size, i => {
+    weight = if i == 0 { 700 } else { 400 }
+    """
+      <text y="{20 * (i - heading.size)}" font-weight="{weight}">{heading[i]}</text>
+      """
+  })
+}
+
+// Returns a path along the tops of columns that begin at `left`.
+fn skyline(left: Int, depths: [Thousandths], axis: DepthAxis) -> Text {
+  steps = List.filled_by(depths.size, i => "V{y_of(depths[i].units, axis)}H{left + i + 1}")
+  steps.join("")
+}
+
+fn area(left: Int, depths: [Thousandths], axis: DepthAxis, colour: Str) -> Html {
+  """
+    <path d="M{left} {height}{skyline(left, depths, axis)}V{height}Z" fill="{colour}"/>
+    """
+}
+
+// A curve is left off where it's above the plot.
+fn curve(left: Int, depths: [Thousandths], axis: DepthAxis, colour: Str) -> Html {
+  var path: Text = "", is_drawing = false
+  for i, depth in depths {
+    is_inside = depth.units <= axis.top()
+    point = "{left + i}.5 {y_of(depth.units, axis)}"
+    if is_drawing { path += "L{point}" } else if is_inside { path += "M{point}" }
+    is_drawing = is_inside
+  }
+
+  """
+    <path d="{path}" fill="none" stroke="{colour}" stroke-width="2" stroke-linejoin="round"/>
+    """
+}
+
+fn regions(columns: [Column], axis: DepthAxis) -> List<Html> {
+  var shapes = List<Html>(), left = 0
+  for run in columns.chunks_by(column => column.depths is none) {
+    known = run.filter_map(column => column.depths)
+    if known.is_empty() {
+      shapes.push("""
+        <rect x="{left}" width="{run.size}" height="{height}" fill="{grey}"/>
+        """)
+    } else {
+      limits = known.map(depths => depths.chatter_limit)
+      shapes.push(area(left, limits, axis, pale_blue))
+      shapes.push(area(left, known.map(depths => depths.recommended), axis, green))
+      shapes.push(curve(left, limits, axis, blue))
+    }
+
+    left += run.size
+  }
+
+  shapes
+}
+
+fn grid(rows: [Row], axis: DepthAxis) -> List<Html> {
+  var parts = List<Html>()
+  for tick in 0..=axis.ticks {
+    y = y_of(tick * axis.step, axis)
+    parts.push("""
+      <path d="M0 {y}H{width}" stroke="{ink}" stroke-opacity="0.15"/>
+      <text x="-8" y="{y + 4}" text-anchor="end">{axis.label(tick)} mm</text>
+      """)
+  }
+
+  for rpm in plot.speed_ticks(rows, 12) {
+    x = plot.column_of(rpm, rows, width)
+    parts.push("""
+      <path d="M{x} 0V{height + 5}" stroke="{ink}" stroke-opacity="0.15"/>
+      <text x="{x}" y="{height + 20}" text-anchor="middle">{rpm}</text>
+      """)
+  }
+
+  parts
+}
+
+// Marks each pick, and lists it under the plot. The best is drawn last, on top of any that it
+// overlaps.
+fn markers(rows: [Row], picks: [Row], axis: DepthAxis) -> List<Html> {
+  var parts = List<Html>()
+  for i, pick in reverse picks {
+    known = pick.advice else panic("a pick has advice")
+    (x, y) = (plot.column_of(pick.rpm, rows, width), y_of(known.depth.units, axis))
+    parts.push("""
+      <circle cx="{x}" cy="{y}" r="9"/>
+      <text x="{x}" y="{y + 4}" text-anchor="middle" font-size="12" fill="white">{i + 1}</text>
+      <text x="{key_width * (i % keys_per_line)}" y="{height + 96 + 20 * (i / keys_per_line)}"
+        >{i + 1}: {pick.rpm} rpm, {known.depth.text()} mm</text>
+      """)
+  }
+
+  parts
+}
+
+fn legend() -> List<Html> {
+  entries = [
+    (green, "recommended depth"),
+    (blue, "chatter boundary"),
+    (orange, "motor limit"),
+    (grey, "unknown"),
+  ]
+
+  List.filled_by(entries.size, i => {
+    (colour, label) = entries[i]
+    """
+      <rect x="{key_width * i}" y="{height + 58}" width="14" height="14" fill="{colour}"/>
+      <text x="{key_width * i + 20}" y="{height + 70}">{label}</text>
+      """
+  })
+}
