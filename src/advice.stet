@@ -1,4 +1,5 @@
 // The depth to recommend at each speed.
+import parallel
 import ./boundary { Boundary }
 import ./forces
 import ./job { Job }
@@ -108,5 +109,8 @@ pub fn rows(job: Job, solution: Solution, margin: Percent) -> List<Row> {
   }
 
   slowest = job.spindle.min_rpm
-  List.filled_by(job.spindle.max_rpm - slowest + 1, i => row_at(job, solution, margin, slowest + i))
+  parallel.filled_by(
+    job.spindle.max_rpm - slowest + 1,
+    i => row_at(job, solution, margin, slowest + i),
+  )
 }
