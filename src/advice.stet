@@ -34,11 +34,17 @@ pub fn solve(job: Job, frequency_error: Percent) -> Solution {
   }
 }
 
-spec fn clears(computed: Boundary, period: F64, margin: Percent, depth: Millimetres) -> Bool {
+spec fn clears(computed: Boundary, period: F64, margin: Percent, micrometres: Int) -> Bool {
   every piece in computed.pieces {
     if piece.reaches(period) {
-      depth.units * 10_000 <= piece.depth.units * (10_000 - margin.units)
+      micrometres * 10_000 <= piece.depth.units * (10_000 - margin.units)
     }
+  }
+}
+
+spec fn is_lowest(computed: Boundary, period: F64, piece: lobes.Piece) -> Bool {
+  piece.reaches(period) and every other in computed.pieces {
+    if other.reaches(period) { piece.depth <= other.depth }
   }
 }
 
@@ -52,13 +58,34 @@ pub spec fn is_safe(
 ) -> Bool {
   period = lobes.tooth_period(job.cutter.teeth, rpm)
   job.spindle.min_rpm <= rpm <= job.spindle.max_rpm
-    and clears(solution.lobes, period, margin, depth)
-    and clears(solution.shifted_lobes, period, margin, depth)
+    and clears(solution.lobes, period, margin, depth.units)
+    and clears(solution.shifted_lobes, period, margin, depth.units)
     and motor.can_drive(job.spindle, rpm, depth.units * solution.load)
     and depth <= job.cutter.flute_length_mm
     and any piece in solution.lobes.pieces {
-      piece.reaches(period) and boundary.is_swept(piece, job.sweep)
+      is_lowest(solution.lobes, period, piece) and boundary.is_swept(piece, job.sweep)
     }
+}
+
+// A speed may be unknown only if it has no lobe, or a lowest one from outside the sweep.
+spec fn may_be_unknown(job: Job, solution: Solution, rpm: Speed) -> Bool {
+  period = lobes.tooth_period(job.cutter.teeth, rpm)
+  has_no_lobe = every piece in solution.lobes.pieces { not piece.reaches(period) }
+  has_no_lobe or any piece in solution.lobes.pieces {
+    is_lowest(solution.lobes, period, piece) and not boundary.is_swept(piece, job.sweep)
+  }
+}
+
+// Nothing is held back: a micrometre more would break a rule, or pass the motor's limit.
+spec fn is_generous(job: Job, solution: Solution, margin: Percent, row: Row) -> Bool {
+  advice = row.advice else return may_be_unknown(job, solution, row.rpm)
+  period = lobes.tooth_period(job.cutter.teeth, row.rpm)
+  match advice.limited_by {
+    :motor => advice.depth == row.motor_limit
+    :flutes => advice.depth == job.cutter.flute_length_mm
+    :chatter => not clears(solution.lobes, period, margin, advice.depth.units + 1)
+      or not clears(solution.shifted_lobes, period, margin, advice.depth.units + 1)
+  }
 }
 
 fn less_margin(depth: Millimetres, margin: Percent) -> Millimetres {
@@ -70,6 +97,7 @@ fn row_at(job: Job, solution: Solution, margin: Percent, rpm: Speed) -> Row {
 
   claim result.rpm == rpm
   claim if result.advice is some(advice) { is_safe(job, solution, margin, rpm, advice.depth) }
+  claim is_generous(job, solution, margin, result)
 
   // With any margin, a cut is never made right on the boundary.
   claim if result.advice is some(advice) and margin > 0 and advice.depth > 0 {
@@ -107,6 +135,8 @@ pub fn rows(job: Job, solution: Solution, margin: Percent) -> List<Row> {
   claim every row in result {
     if row.advice is some(advice) { is_safe(job, solution, margin, row.rpm, advice.depth) }
   }
+
+  claim every row in result { is_generous(job, solution, margin, row) }
 
   slowest = job.spindle.min_rpm
   parallel.filled_by(
