@@ -2,6 +2,7 @@ import ./forces
 import ./job { Job }
 import ./nyquist
 import ./samples
+import ./simulation
 
 fn boundary_of(job: Job) -> Boundary { merge(lobes.trace(forces.force_matrix(job), job.modes)) }
 
@@ -34,6 +35,19 @@ test "so is a tool that's the same in both directions" {
   sample.cut.width_mm = each(0.5, 2.0, 5.0, 10.0)
   boundary = boundary_of(sample)
   for rpm in 3000..=30_000 by 500 { expect_real_limit(sample, boundary, rpm) }
+}
+
+// Four teeth in a slot push the same way at every angle, so here the averaged model is exact.
+test "a simulated cut dies down 3% under the boundary, and builds up 3% over it" {
+  var sample = samples.aluminium()
+  sample.cutter.teeth = 4
+  sample.cut.width_mm = sample.cutter.diameter_mm
+  boundary = boundary_of(sample)
+  for rpm in 6000..=24_000 by 1500 {
+    limit = boundary.limit(lobes.tooth_period(4, rpm), none) else panic("it's covered")
+    expect not simulation.grows(sample, rpm, 0.97 * units.to_float(limit))
+    expect simulation.grows(sample, rpm, 1.03 * units.to_float(limit))
+  }
 }
 
 test "a narrow sweep leaves speeds unknown, and changes no depth" {
