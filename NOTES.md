@@ -5,7 +5,8 @@
   lower one. So a speed counts as covered only if its lowest lobe comes from inside the sweep. The
   command also solves outside the sweep to find that out.
 - **How do frequency errors combine?** Each mode is taken to have an error of its own, up to the
-  tolerance, with its stiffness and damping unchanged.
+  tolerance, with its stiffness and damping unchanged. Where two modes lie close together, that
+  costs much more depth than one shared error would: over 40% at some speeds of the example.
 - **What torque is there between two points of the curve?** A straight line overstates a motor's
   constant-power range, often by half. The command draws one straight line in torque and one in
   power, and takes the lower.
@@ -22,3 +23,21 @@
 6. The boundary is the real one: in the averaged model, a cut under it is steady and a cut just over
    it chatters.
 7. No speed removes more metal than the first one on the list.
+
+## Other rules that a user would notice
+- The picks are the tops of the hills in removal rate. Two hills count as one unless the rate at a
+  known speed between them is more than a tenth below both. Of equal rates, the slower speed wins.
+- The margin comes off the lobes only, so a cut may take all of the motor's torque or power.
+- Depths are rounded down to a micrometre. A speed whose depth rounds to zero isn't picked.
+- The boundary errs low, by up to about 0.6%. Above a metre it may err lower, and a speed with no
+  lobe under a kilometre is unknown.
+- The limit under frequency errors errs low too, typically by 1 to 2%, and by more on a steep flank.
+  Its lobes count even if they lie outside the sweep.
+- A direction with no mode is taken as rigid, and the report says so.
+- A column of a drawing shows the worst of its speeds, and is unknown if any of them is. So a pick
+  can stand above its column, or in an unknown one. The depth axis may cut off the lobes' tips.
+- The report names the first four ranges of unknown speeds, and the CSV has them all.
+- A job with nothing to recommend says so, and exits with 0.
+- An unknown field in a job is refused. Lengths, torques and powers have at most three decimals, and
+  speeds go up to 1,000,000 rpm.
+- An output never overwrites the job, and the picture never overwrites the CSV.

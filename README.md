@@ -1,4 +1,92 @@
 # Milling Chatter Map
 
 Calculates the deepest chatter-free cut at each spindle speed, and picks the most productive
-settings within a machine's power. [examples/aluminium.json](examples/aluminium.json) is a job.
+settings within a machine's power. It solves the averaged cutting-force eigenvalue problem of
+Altintas and Budak (1995). Build it with `stet build`, and then:
+
+```
+$ tmp/main examples/aluminium.json --top 3
+HSK-A63 24k spindle, 16 mm end mill, Al 7075
+16 mm cutter, 3 teeth, down milling 8 mm wide, 0.15 mm per tooth
+Depths stay 20% below the lobes, with each frequency off by up to 2%
+
+     mm
+     20 ┤                                                  ░
+        │                                                 ░░░
+        │                                                 ░░░
+        │                                                 ░░░
+        │                                                ░░░░░
+     15 ┤                                                ░░░░░
+        │                                               ░░░░░░░
+        │                                               ░░░░░░░
+        │                                              ░░░░░░░░░
+        │                                             ░░░░░░░░░░░
+     10 ┤                    ░                        ░░░░░░░░░░░░
+        │                    ░                      ░░░░░░░░░░░░░░░
+        │                   ░2                    ░░░░░░░░░░░░░░░░░░░
+        │                   ░░░                  ░░░░░░████1████░░░░░░
+        │          ░       ░░█░                 ░░░░░░███████████░░░░░░░░
+      5 ┤         ░3      ░░██░░              ░░░░░░░█████████████░░░░░░░░░░░
+        │     ░   ░░░    ░░░███░░░        ░░░░░░░░░░█████████████████░░░░░░░░░░
+        │░░░░░░░░░░█░░░░░░░█████░░░░░░░░░░░░░░░░░█████████████████████████░░░░░
+        │░░█░░█░░░███░░░░░█████████░░░░░░░░░███████████████████████████████████
+        │██████████████████████████████████████████████████████████████████████
+      0 └──────┬────────────────┬────────────────┬───────────────┬─────────────
+  rpm        5000             10000            15000           20000
+         █ recommended   ░ below the chatter boundary   ? unknown   1 2 … picks
+
+   speed  depth    feed  removal  torque  power  limited by
+     rpm     mm  mm/min  cm³/min      Nm     kW
+1  18167  7.654    8175    500.6    4.73   9.00  motor
+2   9113  8.391    4101    275.3    5.19   4.95  chatter
+3   6105  5.844    2747    128.4    3.61   2.31  chatter
+```
+
+To choose the allowances, and save every speed as CSV and the map as a picture:
+
+```
+$ tmp/main examples/aluminium.json --margin 10 --tolerance 1.5 --csv map.csv --svg map.svg
+```
+
+`--margin` is how far to stay below the lobes (20% by default), and `--tolerance` is how far each
+natural frequency may be off (2%). In the CSV, `tolerant_limit_mm` is the lowest that those errors
+could bring the boundary. The exit code is 2 for bad input, and 3 if a file can't be saved.
+
+## The job
+
+Start from [examples/aluminium.json](examples/aluminium.json).
+
+| Field | What it holds |
+|-|-|
+| `name` | Optional. |
+| `cutter` | `diameter_mm`, `teeth` (evenly spaced) and `flute_length_mm`. |
+| `modes` | For each, its `direction` (`x` along the feed, or `y`), `frequency_hz`, `damping_ratio` (0.03 for 3%) and `stiffness_n_per_um`. |
+| `material` | The cutting coefficients `tangential_n_per_mm2` and `radial_n_per_mm2`, and optionally the tangential `edge_n_per_mm`. |
+| `cut` | `milling` (`up` or `down`), `width_mm` and `feed_per_tooth_mm`. |
+| `spindle` | `min_rpm`, `max_rpm`, a `torque_curve` of `rpm` and `torque_nm` that spans them, and optionally `max_power_kw`. |
+| `sweep` | Optional. `from_hz` and `to_hz` bound the chatter frequencies at which the modes are trusted. Without it, all are swept. |
+
+The averaged model leaves out the extra lobes of very narrow cuts, and the damping from rubbing at
+low speeds. Confirm such settings with a test cut.
+
+## What's proved, and what's tested
+
+Proved, given the computed lobes, the speeds that each passes over, and the cut's torque per mm:
+
+- A recommended depth lies below every lobe by the margin, including the lobes computed for
+  frequency errors. It's within the torque curve, the rated power and the flutes.
+- It's the deepest that those lobes, the flutes and the computed motor limit allow.
+- Every whole speed in the spindle's range is mapped, and no other.
+- A speed gets a depth only if its lowest lobe is from inside the sweep. It's unknown only if it has
+  no lobe, or a lowest one from outside.
+- Each pick is one of those settings, and none of them removes more metal than the first pick.
+
+Only tested:
+
+- The lobes themselves, against textbook values, the Nyquist criterion and a cut simulated in time.
+- That the lobes for frequency errors cover every mix of errors, against the Nyquist criterion with
+  drawn errors.
+- The cut's forces and torque, and that the motor limit isn't needlessly low.
+- Reading the job, the choice of picks after the first, the table, the drawings and the CSV.
+
+The job's ranges are checked as it's read.
