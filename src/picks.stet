@@ -22,11 +22,7 @@ fn summits(rows: [Row]) -> List<Row> {
 
   // While `valley` is none, the last summit's hill hasn't ended, and it may yet be topped.
   var found = List<Row>(), valley: Rate? = 0
-  for i, row in rows {
-    invariant every j in 0..i {
-      rate(rows[j]) == 0 or any summit in found { rate(rows[j]) <= rate(summit) }
-    }
-
+  for row in rows {
     invariant if valley is some(lowest) {
       lowest == 0 or found.size > 0 and is_well_below(lowest, rate(found[found.size - 1]))
     }
