@@ -35,8 +35,33 @@ test "the lowest pieces reach the textbook's speed in each lobe, and not those b
   expect not lowest.any(piece => piece.reaches((waves + phase + 0.1) / (922.0 * ratio)))
 }
 
+// Scans around each mode for the least depth that chatters with the example's forces.
+fn shallowest_mm(modes: [Mode]) -> F64 {
+  matrix = forces.force_matrix(samples.aluminium())
+  var most = 0.0
+  for mode in modes {
+    for i in 0..4000 {
+      (a, b) = eigen.eigenvalues(matrix, modes, mode.frequency_hz * F64(i) / 1000.0)
+      most = max(most, max(eigen.inverse_depth(a), eigen.inverse_depth(b)))
+    }
+  }
+
+  1.0 / most
+}
+
+test "a tool that only chatters beyond a kilometre has no pieces" {
+  modes = [
+    Mode { direction: :y, frequency_hz: 6.0, damping_ratio: 0.88, stiffness_n_per_um: 99_999.0 },
+    Mode { direction: :y, frequency_hz: 1.0, damping_ratio: 0.99, stiffness_n_per_um: 45_451.0 },
+  ]
+
+  expect 1e6 < shallowest_mm(modes) < 1.3e6
+  expect trace(forces.force_matrix(samples.aluminium()), modes).is_empty()
+}
+
 test "any modes that a job may have are traced to the end" (first: Mode, second: Mode) {
   pieces = trace(forces.force_matrix(samples.aluminium()), [first, second])
-  expect 0 < pieces.size < 200_000
+  expect pieces.size < 200_000
+  if pieces.is_empty() { expect shallowest_mm([first, second]) > 0.99 * deepest_mm }
   expect pieces.all(piece => piece.from.hz < piece.to.hz and piece.to.phase.is_finite())
 }
