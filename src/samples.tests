@@ -1,7 +1,7 @@
 // Jobs that several modules' tests share.
 import random
 import ./advice { Advice, Row }
-import ./job { Job, Mode }
+import ./job { Job, Mode, Spindle, TorquePoint }
 import ./units { Millimetres, Thousandths }
 
 pub const aluminium_json: Str = embed "../examples/aluminium.json"
@@ -46,6 +46,22 @@ pub fn drawn(seed: u32) -> Job {
   sample.cut.milling = if rng.below(2) == 0 { :up } else { :down }
   sample.cut.width_mm = Thousandths.units(500 * (1 + rng.below(32)))
   sample
+}
+
+// A spindle whose torque rises and falls through 2 to 20 points, up to at least 1000 rpm.
+pub fn drawn_spindle(seed: u32) -> Spindle {
+  var rng = random.new(u64(seed)), torque_curve = List<TorquePoint>(), rpm = 0
+  for _ in 0..2 + rng.below(19) {
+    torque_curve.push(TorquePoint { rpm, torque_nm: Thousandths.units(rng.below(50_000)) })
+    rpm += 1000 * (1 + rng.below(3))
+  }
+
+  Spindle {
+    min_rpm: 250,
+    max_rpm: torque_curve[torque_curve.size - 1].rpm,
+    max_power_kw: if rng.below(2) == 0 { Thousandths.units(rng.below(30_000)) } else { none },
+    torque_curve,
+  }
 }
 
 // A row for each depth from 1000 rpm up, with the boundary twice as deep. Zero is unknown.
