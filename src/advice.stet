@@ -26,6 +26,15 @@ pub data Row { rpm: Speed, motor_limit: Thousandths, advice: Advice? }
 pub data Solution { lobes: Boundary, shifted_lobes: Boundary, load: Load }
 
 pub fn solve(job: Job, frequency_error: Percent) -> Solution {
+  // No lobe is dropped, and they're traced for this job and the whole of this error.
+  claim is_permutation(result.lobes.pieces, lobes.trace(forces.force_matrix(job), job.modes))
+  claim is_permutation(
+    result.shifted_lobes.pieces,
+    tolerance.trace(forces.force_matrix(job), job.modes, frequency_error),
+  )
+
+  claim result.load == forces.load(job)
+
   matrix = forces.force_matrix(job)
   Solution {
     lobes: boundary.merge(lobes.trace(matrix, job.modes)),
@@ -48,6 +57,12 @@ spec fn is_lowest(computed: Boundary, period: F64, piece: lobes.Piece) -> Bool {
   }
 }
 
+spec fn is_in_sweep(job: Job, piece: lobes.Piece) -> Bool {
+  if job.sweep is some(sweep) {
+    piece.from.hz >= sweep.from_hz and piece.to.hz <= sweep.to_hz
+  }
+}
+
 // The rules for a recommended setting.
 pub spec fn is_safe(
   job: Job,
@@ -63,7 +78,7 @@ pub spec fn is_safe(
     and motor.can_drive(job.spindle, rpm, depth.units * solution.load)
     and depth <= job.cutter.flute_length_mm
     and any piece in solution.lobes.pieces {
-      is_lowest(solution.lobes, period, piece) and boundary.is_swept(piece, job.sweep)
+      is_lowest(solution.lobes, period, piece) and is_in_sweep(job, piece)
     }
 }
 
@@ -72,7 +87,7 @@ spec fn may_be_unknown(job: Job, solution: Solution, rpm: Speed) -> Bool {
   period = lobes.tooth_period(job.cutter.teeth, rpm)
   has_no_lobe = every piece in solution.lobes.pieces { not piece.reaches(period) }
   has_no_lobe or any piece in solution.lobes.pieces {
-    is_lowest(solution.lobes, period, piece) and not boundary.is_swept(piece, job.sweep)
+    is_lowest(solution.lobes, period, piece) and not is_in_sweep(job, piece)
   }
 }
 
@@ -88,6 +103,25 @@ spec fn is_generous(job: Job, solution: Solution, margin: Percent, row: Row) -> 
   }
 }
 
+spec fn has_lobe_at(computed: Boundary, period: F64, depth: Millimetres) -> Bool {
+  any piece in computed.pieces { piece.reaches(period) and piece.depth == depth }
+}
+
+// The limits that a row shows beside its depth are neither too high nor too low.
+spec fn has_true_limits(job: Job, solution: Solution, row: Row) -> Bool {
+  period = lobes.tooth_period(job.cutter.teeth, row.rpm)
+  motor.can_drive(job.spindle, row.rpm, row.motor_limit.units * solution.load)
+    and not motor.can_drive(job.spindle, row.rpm, (row.motor_limit.units + 1) * solution.load)
+    and if row.advice is some(Advice { chatter_limit, tolerant_limit, .. }) {
+      clears(solution.lobes, period, 0, chatter_limit.units)
+        and has_lobe_at(solution.lobes, period, chatter_limit)
+        and tolerant_limit <= chatter_limit
+        and clears(solution.shifted_lobes, period, 0, tolerant_limit.units)
+        and (tolerant_limit == chatter_limit
+          or has_lobe_at(solution.shifted_lobes, period, tolerant_limit))
+    }
+}
+
 fn less_margin(depth: Millimetres, margin: Percent) -> Millimetres {
   Thousandths.units(depth.units * (10_000 - margin.units) / 10_000)
 }
@@ -98,6 +132,7 @@ fn row_at(job: Job, solution: Solution, margin: Percent, rpm: Speed) -> Row {
   claim result.rpm == rpm
   claim if result.advice is some(advice) { is_safe(job, solution, margin, rpm, advice.depth) }
   claim is_generous(job, solution, margin, result)
+  claim has_true_limits(job, solution, result)
 
   // With any margin, a cut is never made right on the boundary.
   claim if result.advice is some(advice) and margin > 0 and advice.depth > 0 {
@@ -137,6 +172,7 @@ pub fn rows(job: Job, solution: Solution, margin: Percent) -> List<Row> {
   }
 
   claim every row in result { is_generous(job, solution, margin, row) }
+  claim every row in result { has_true_limits(job, solution, row) }
 
   slowest = job.spindle.min_rpm
   parallel.filled_by(

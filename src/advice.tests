@@ -35,3 +35,15 @@ test "the margin comes off the limit that frequency errors could bring" {
   expect advice.tolerant_limit < advice.chatter_limit
   expect advice.depth.units == advice.tolerant_limit.units / 2
 }
+
+test "each wider tolerance costs more depth on a lobe's flank" {
+  set_time_limit(120s)
+  sample = samples.benchmark()
+  tolerances: List<Percent> = [0, 0.5, 2, 2.5, 5, 10]
+  limits = tolerances.map(tolerance => {
+    advice = row_at(sample, solve(sample, tolerance), 0, 13_900).advice else panic("it's covered")
+    advice.tolerant_limit
+  })
+
+  for i in 1..limits.size { expect limits[i] < limits[i - 1] }
+}
