@@ -1,6 +1,6 @@
 // Jobs that several modules' tests share.
 import random
-import ./advice { Advice, Row }
+import ./advice { Advice, Limit, Row }
 import ./job { Job, Mode, Spindle, TorquePoint }
 import ./units { Millimetres, Thousandths }
 
@@ -72,4 +72,26 @@ pub fn rows_of(depths: [Millimetres]) -> List<Row> {
     known = Advice { chatter_limit: limit, tolerant_limit: limit, depth, limited_by: :chatter }
     Row { rpm: 1000 + i, motor_limit: 50, advice: if depth == 0 { none } else { known } }
   })
+}
+
+// Reads the command's CSV, and panics at a line that isn't a known speed's or an unknown one's.
+pub fn read_csv(text: Str) -> List<Row> {
+  text.lines()[1..].map(line => read_row(line) else panic("a line of the CSV is malformed"))
+}
+
+fn read_row(line: Str) -> Row? {
+  [speed, chatter, tolerant, motor, depth, limited_by] = line.split(',').list() else return none
+  (rpm, motor_limit) = (try speed.to_int(), try Thousandths.read(motor))
+  if [chatter, tolerant, depth, limited_by] == ["", "", "", "unknown"] {
+    return Row { rpm, motor_limit, advice: none }
+  }
+
+  advice = Advice {
+    chatter_limit: try Thousandths.read(chatter),
+    tolerant_limit: try Thousandths.read(tolerant),
+    depth: try Thousandths.read(depth),
+    limited_by: try Limit.from_name(limited_by),
+  }
+
+  Row { rpm, motor_limit, advice }
 }
