@@ -55,6 +55,38 @@ fn print_paragraphs(paragraphs: [List<Text>]) {
 }
 
 fn run(options: Options) {
+  // The map is worked out for the job that was read, with the allowances that were asked for.
+  claim before advice.solve(solved, error) {
+    error == options.tolerance and last read_job(_) returned read and identical(solved, read)
+  }
+
+  claim before advice.rows(mapped, solution, margin) {
+    margin == options.margin
+      and last advice.solve(solved, _) returned found
+      and identical(mapped, solved)
+      and identical(solution, found)
+  }
+
+  claim before report.describe_allowances(margin, error) {
+    margin == options.margin and error == options.tolerance
+  }
+
+  // Each output is given that whole map, or the picks from it.
+  claim before picks.best(rows, top) {
+    last advice.rows returned all and rows == all and top == options.top
+  }
+
+  claim before sheet.text(rows) { last advice.rows returned all and rows == all }
+  claim before report.list_unknown(rows) { last advice.rows returned all and rows == all }
+  claim before report.list_picks(_, shown) { last picks.best returned best and shown == best }
+  claim before chart.draw(rows, shown) {
+    last picks.best(all, _) returned best and rows == all and shown == best
+  }
+
+  claim before picture.svg(_, rows, shown) {
+    last picks.best(all, _) returned best and rows == all and shown == best
+  }
+
   entered = read_job(options.job)
   refuse_overwriting(options.csv, options.job, "the job")
   refuse_overwriting(options.svg, options.job, "the job")

@@ -76,6 +76,37 @@ test "the CSV has a line for each speed" with scenarios {
   })
 }
 
+test "the heading and every output follow the options" with scenarios {
+  set_time_limit(120s)
+  with_tool(() => {
+    source = samples.aluminium_json
+      .replace(`"max_rpm": 24000`, `"max_rpm": 5000`)
+      .replace(`"cut":`, `"sweep": {"from_hz": 0, "to_hz": 950}, "cut":`)
+    write_file("job.json", source)
+    printed = run_command("job.json --margin 12.5 --tolerance 3.25 --top 2 --csv a --svg b").stdout
+
+    entered = job.parse(source)
+    rows = advice.rows(entered, advice.solve(entered, 3.25), 12.5)
+    picked = picks.best(rows, 3)
+    expect picked.size == 3 and rows.any(row => row.advice is none)
+
+    heading = report.describe_job(entered)
+      + ["Depths stay 12.5% below the lobes, with each frequency off by up to 3.25%"]
+    expect read_file("a") == sheet.text(rows)
+    expect read_file("b") == picture.svg(heading, rows, picked[..2])
+    expect printed == """
+      {heading.join("\n")}
+
+      {chart.draw(rows, picked[..2]).join("\n")}
+
+      {report.list_picks(entered, picked[..2]).join("\n")}
+
+      {report.list_unknown(rows).join("\n")}
+
+      """
+  })
+}
+
 test "an output never replaces the job" with scenarios {
   with_tool(() => {
     before = read_file("job.json")
