@@ -48,6 +48,22 @@ pub fn drawn(seed: u32) -> Job {
   sample
 }
 
+// Returns a number whose logarithm is evenly spread.
+pub fn between(low: F64, high: F64, edit rng: random.Rng) -> F64 {
+  low * (high / low).pow(rng.float())
+}
+
+// A job whose modes may be far sharper or flatter than a usual tool's, and far apart in stiffness.
+pub fn drawn_harsh(seed: u32) -> Job {
+  var rng = random.new(u64(seed)), sample = drawn(seed)
+  for edit mode in sample.modes {
+    mode.damping_ratio = between(0.0001, 0.3, edit rng)
+    mode.stiffness_n_per_um = between(1.0, 300.0, edit rng)
+  }
+
+  sample
+}
+
 // A spindle whose torque rises and falls through 2 to 20 points, up to at least 1000 rpm.
 pub fn drawn_spindle(seed: u32) -> Spindle {
   var rng = random.new(u64(seed)), torque_curve = List<TorquePoint>(), rpm = 0

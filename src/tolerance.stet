@@ -23,10 +23,25 @@ const far_width = 0.01
 const slots = 512
 const rays = List.filled_by(slots, i => complex.unit(pi * (F64(i) / F64(slots) - 0.5)))
 
-// Outlines and eigenvalues are followed in straight steps, which cut corners by less than this.
+// Outlines and eigenvalues are followed in straight steps, which cut corners. So each piece is
+// lowered by this share of its depth, and widened at both ends by this much of a wave.
 const sag = 0.005
+const drift = 0.0005
+
+// How far an eigenvalue may stray from a straight step, as a share of its size.
+const widest_bend = 0.002
+
+// Where the eigenvalues meet, no step is small enough.
+const max_halvings = 6
 
 data Band { from_hz: F64, to_hz: F64 }
+
+// A compliance along each direction, and the eigenvalues that they give.
+data Sample { x: Complex, y: Complex, eigenvalues: (Complex, Complex) }
+
+fn sample(forces: ForceMatrix, x: Complex, y: Complex) -> Sample {
+  Sample { x, y, eigenvalues: eigen.solve(forces, x, y) }
+}
 
 pub fn trace(forces: ForceMatrix, modes: [Mode], tolerance: Percent) -> List<Piece> {
   if tolerance == 0 { return [] }
@@ -59,8 +74,8 @@ fn trace_band(forces: ForceMatrix, modes: [Mode], error: F64, band: Band) -> Lis
   ys = outline.around(modes, :y, slowest, fastest)
 
   var worst = Worst {}
-  for x in xs { worst.follow(ys.map(y => eigen.solve(forces, x, y))) }
-  for y in ys { worst.follow(xs.map(x => eigen.solve(forces, x, y))) }
+  for x in xs { worst.follow(forces, ys.map(y => sample(forces, x, y))) }
+  for y in ys { worst.follow(forces, xs.map(x => sample(forces, x, y))) }
 
   // A piece runs between the corners of its slot that have the fewest and the most waves.
   var pieces = List<Piece>()
@@ -68,8 +83,8 @@ fn trace_band(forces: ForceMatrix, modes: [Mode], error: F64, band: Band) -> Lis
     depth = lobes.depth_of(inverse_depth, sag) else continue
     pieces.push(Piece {
       depth,
-      from: End { hz: band.from_hz, phase: F64(slot + 1) / F64(slots) },
-      to: End { hz: band.to_hz, phase: F64(slot) / F64(slots) },
+      from: End { hz: band.from_hz, phase: F64(slot + 1) / F64(slots) + drift },
+      to: End { hz: band.to_hz, phase: F64(slot) / F64(slots) - drift },
     })
   }
 
@@ -79,10 +94,28 @@ fn trace_band(forces: ForceMatrix, modes: [Mode], error: F64, band: Band) -> Lis
 // The shallowest chatter that's been seen in each slot of phase.
 type Worst { inverse_depths: [F64; slots] = [0.0; slots] }
 
-fn Worst.follow(edit self, path: [(Complex, Complex)]) {
-  for i in 1..path.size {
-    for (start, end) in eigen.pair_up(path[i - 1], path[i]) { @add_line(start, end) }
+fn Worst.follow(edit self, forces: ForceMatrix, path: [Sample]) {
+  for i in 1..path.size { @add_step(forces, path[i - 1], path[i], max_halvings) }
+}
+
+fn Worst.add_step(edit self, forces: ForceMatrix, from: Sample, to: Sample, halvings_left: Int) {
+  curves = eigen.pair_up(from.eigenvalues, to.eigenvalues)
+  apart = from.eigenvalues.0.minus(from.eigenvalues.1).magnitude()
+  if halvings_left > 0 and curves.any(((start, end)) => may_bend(start, end, apart)) {
+    middle = sample(forces, from.x.toward(to.x, 0.5), from.y.toward(to.y, 0.5))
+    @add_step(forces, from, middle, halvings_left - 1)
+    @add_step(forces, middle, to, halvings_left - 1)
+    return
   }
+
+  for (start, end) in curves { @add_line(start, end) }
+}
+
+// An eigenvalue's path bends around the point where it would meet the other. So it strays from a
+// straight step by about the step's square, over four times the distance between the two.
+fn may_bend(start: Complex, end: Complex, apart: F64) -> Bool {
+  step = end.minus(start)
+  step.dot(step) > 4.0 * apart * widest_bend * start.magnitude()
 }
 
 // Along a straight line, the worst point in a slot is at an end or on a ray.

@@ -1,6 +1,6 @@
 import random
 import ./boundary { Boundary }
-import ./job { Job }
+import ./job { Cut, Direction, Job }
 import ./nyquist
 import ./samples
 
@@ -47,6 +47,77 @@ test "it stays steady where close modes make the worst error hard to guess" {
 test "it stays steady with a tiny tolerance, and with a large one" {
   set_time_limit(120s)
   expect_steady(samples.aluminium(), each(0.01, 15), 200)
+}
+
+// Each mode is a direction, a frequency, a damping ratio and a stiffness.
+fn sharp_job(
+  modes: [(Direction, F64, F64, F64)],
+  teeth: job.Teeth,
+  radial: F64,
+  width: job.Length,
+  milling: job.Milling,
+) -> Job {
+  var sample = samples.aluminium()
+  sample.modes = modes.map(((direction, frequency_hz, damping_ratio, stiffness_n_per_um)) => {
+    Mode { direction, frequency_hz, damping_ratio, stiffness_n_per_um }
+  })
+
+  sample.cutter.teeth = teeth
+  sample.material.radial_n_per_mm2 = radial
+  sample.cut = Cut { ..sample.cut, milling, width_mm: width }
+  sample
+}
+
+// Tries the speeds around `rpm`, on a tool that really has these frequencies.
+fn expect_steady_near(sample: Job, tolerance: Percent, actual_hz: [F64], rpm: Int) {
+  var actual = copy sample
+  for i, hz in actual_hz {
+    expect (hz / sample.modes[i].frequency_hz - 1.0).abs() <= F64(tolerance.units) / 10_000.0
+    actual.modes[i].frequency_hz = hz
+  }
+
+  merged = shifted_lobes(sample, tolerance)
+  for near in rpm - 50..=rpm + 50 by 5 {
+    expect not nyquist.chatters(actual, near, limit_mm(merged, sample, near))
+  }
+}
+
+// An outline that's only accurate at the resonance's peak puts this limit 50% too high.
+test "it stays steady on the far flank of a sharp resonance" {
+  set_time_limit(120s)
+  sample = sharp_job([(:y, 395.4, 0.0015, 3.0), (:x, 542.8, 0.0016, 1.3)], 11, 549.0, 16, :up)
+  expect_steady_near(sample, 10, [434.9, 495.7], 7778)
+}
+
+test "it stays steady where the two eigenvalues nearly meet" {
+  sample = sharp_job([(:y, 328.5, 0.00107, 82.6), (:x, 435.8, 0.0028, 16.56)], 1, 12.0, 14, :up)
+  expect_steady_near(sample, 0.3, [329.3, 434.5], 18_421)
+}
+
+test "it stays steady where a lobe only just gets into a slot of phase" {
+  first = sharp_job([(:y, 1946.7, 0.00021, 255.0), (:y, 9558.5, 0.00174, 1773.0)], 7, 0.0, 9.5, :up)
+  expect_steady_near(first, 2, [1907.8, 9749.6], 10_946)
+
+  second =
+    sharp_job([(:y, 9689.641, 0.0001186, 393.2), (:x, 2492.794, 0.000163, 343.5)], 6, 489.5, 3, :up)
+  expect_steady_near(second, 0.01, [9690.582, 2492.732], 189_204)
+}
+
+// Tracing the tool that has the errors is a quick way to find the speeds that are worth a trial.
+test "it stays steady for harsh jobs, at drawn tolerances" (seed: u32) {
+  set_time_limit(120s)
+  var rng = random.new(u64(seed) + 1)
+  sample = samples.drawn_harsh(seed)
+  tolerance = Percent.units(samples.between(10.0, 1000.0, edit rng).to_int_clamped(10, 1000))
+  merged = shifted_lobes(sample, tolerance)
+  for _ in 0..4 {
+    actual = with_errors(sample, F64(tolerance.units) / 10_000.0, edit rng)
+    traced = boundary.merge(lobes.trace(forces.force_matrix(actual), actual.modes))
+    speeds = List.filled_by(100, _ => 3000 + rng.below(60_000))
+    closest = speeds.min_by(rpm => limit_mm(traced, actual, rpm) / limit_mm(merged, sample, rpm))
+      else panic("there are speeds")
+    expect not nyquist.chatters(actual, closest, min(limit_mm(merged, sample, closest), 500.0))
+  }
 }
 
 test "the limit isn't needlessly low: some error brings the boundary within 6% of it" {
