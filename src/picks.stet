@@ -71,6 +71,8 @@ pub fn best(rows: [Row], count: Count) -> List<Row> {
     }
   }
 
+  claim every i in 1..result.size { removes_no_more(result[i], result[i - 1]) }
+
   var found = summits(rows)
   found.sort_by_int(row => -rate(row))
   found.truncate(count)

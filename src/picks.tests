@@ -32,3 +32,30 @@ test "an unknown speed, or one with no depth, is never picked" {
 }
 
 test "an unknown speed doesn't part two hills" { expect picked([50, -1, 51, -1, 50]) == [3] }
+
+// A speed tops a hill unless a better one can be reached from it without the rate falling by more
+// than a tenth. Of equal rates, the slower is the better.
+fn tops_a_hill(rates: [Int], top: Int) -> Bool {
+  for other, rate in rates {
+    is_better = rate > rates[top] or rate == rates[top] and other < top
+    between = rates[min(top, other)..max(top, other)]
+    if is_better and between.all(low => low < 0 or 10 * low >= 9 * rates[top]) { return false }
+  }
+
+  rates[top] > 0
+}
+
+// These lie just over, on and just under a tenth from each other.
+const close_rates = [-1, 0, 80, 81, 89, 90, 100]
+
+type Choice = Int where 0 <= it < 7
+type Choices = List<Choice> where it.size <= 10
+
+test "the picks are the hilltops that a search from every speed finds" (
+  choices: Choices,
+  count: Count,
+) {
+  rates = choices.map(choice => close_rates[choice])
+  tops = List.filled_by(rates.size, i => i).filter(i => tops_a_hill(rates, i))
+  expect picked(rates, count) == tops.sorted_by(i => -rates[i]).first_items(count).map(i => i + 1)
+}
