@@ -21,3 +21,63 @@ test "a curve is left off above the plot" {
 test "a job's name can't add markup" {
   expect svg(["<b> & co"], rows_of([1]), []).contains("&lt;b&gt; &amp; co")
 }
+
+// Returns the height that the areas of this colour have at each pixel, or none where there's none.
+fn heights_of(drawn: Str, colour: Str) -> List<Int?> {
+  var heights = List<Int?>.filled(width, none)
+  for element in drawn.split('<') {
+    if not element.starts_with("path") or not element.contains("fill=\"{colour}\"") { continue }
+
+    for step in element.split('V') {
+      (y, some(right)) = step.cut('H') else continue
+      heights[number(right) - 1] = height - number(y)
+    }
+  }
+
+  heights
+}
+
+fn number(text: Str) -> Int { text.to_int() else panic("a coordinate is whole") }
+
+// Each pixel has two speeds here.
+test "an area is as high as the worse of its speeds, and is left off if one is unknown" (
+  seed: u32,
+) {
+  rows = samples.drawn_rows(seed, 2 * width)
+  drawn = svg([], rows, [])
+  top = plot.depth_axis(rows).top()
+  (recommended, boundary) = (heights_of(drawn, green), heights_of(drawn, pale_blue))
+
+  for x in 0..width {
+    if rows[2 * x..2 * x + 2].filter_map(row => row.advice) is [a, b] {
+      expect recommended[x] == min(a.depth, b.depth).units * height / top
+      expect boundary[x] == min(min(a.chatter_limit, b.chatter_limit).units * height / top, height)
+    } else {
+      expect recommended[x] is none and boundary[x] is none
+    }
+  }
+}
+
+test "the motor's line, the labels and the legend say what the colours and heights mean" {
+  var rows = rows_of([1, 1, 1])
+  for edit row in rows { row.motor_limit = 1.5 }
+  rows[0].motor_limit = 1.25
+  drawn = svg([], rows, [])
+
+  motor = drawn.split('<').first_where(element => element.contains("stroke=\"{orange}\"")) else ""
+  expect motor.contains("M0.5 150L") and motor.contains("L299.5 150L300.5 100L")
+  for (y, label) in [(404, "0"), (304, "0.5"), (4, "2")] {
+    expect drawn.contains("y=\"{y}\" text-anchor=\"end\">{label} mm<")
+  }
+
+  expect drawn.contains(`<text x="599" y="420" text-anchor="middle">1001<`)
+  for (colour, label) in [
+    (green, "recommended"),
+    (blue, "chatter"),
+    (orange, "motor"),
+    (grey, "unknown"),
+  ] {
+    key = drawn.cut_text("height=\"14\" fill=\"{colour}\"/>").1 else ""
+    expect key.cut('>').1?.starts_with(label) == true
+  }
+}

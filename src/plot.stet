@@ -17,8 +17,26 @@ pub fn DepthAxis.label(self, tick: Int) -> Text {
   Thousandths.units(@step * tick).text().without_trailing_zeros()
 }
 
+spec fn promises_no_more(column: Column, row: Row) -> Bool {
+  column.motor_limit <= row.motor_limit
+    and if column.depths is some(shown) {
+      row.advice is some(known)
+        and shown.recommended <= known.depth
+        and shown.chatter_limit <= known.chatter_limit
+    }
+}
+
 pub fn columns(rows: [Row], width: Int) -> List<Column> {
   require rows.size > 0, width > 0
+
+  // Rows and columns each divide the axis evenly, and a column answers for each row that ends in
+  // it.
+  claim result.size == width
+  claim every i, column in result {
+    every j, row in rows {
+      if i * rows.size < (j + 1) * width <= (i + 1) * rows.size { promises_no_more(column, row) }
+    }
+  }
 
   List.filled_by(width, i => {
     first = i * rows.size / width
@@ -32,6 +50,9 @@ pub fn column_of(rpm: Int, rows: [Row], width: Int) -> Int {
 }
 
 fn worst_of(rows: [Row]) -> Column {
+  claim every row in rows { promises_no_more(result, row) }
+  claim (result.depths is none) == any row in rows { row.advice is none }
+
   motor_limit = rows.map(row => row.motor_limit).min() else panic("a column has a speed")
   var worst = Depths { chatter_limit: 1_000_000, recommended: 1_000_000 }
   for row in rows {

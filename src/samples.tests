@@ -90,6 +90,25 @@ pub fn rows_of(depths: [Millimetres]) -> List<Row> {
   })
 }
 
+// Rows from 1000 rpm up whose four depths all differ, and of which about one in ten is unknown.
+pub fn drawn_rows(seed: u32, count: Int) -> List<Row> {
+  var rng = random.new(u64(seed)), rows = List<Row>()
+  scale = between(10.0, 100_000.0, edit rng).to_int_clamped(10, 100_000)
+  for i in 0..count {
+    depth = Thousandths.units(1 + rng.below(scale))
+    tolerant_limit = depth + Thousandths.units(1 + rng.below(scale))
+    chatter_limit = tolerant_limit + Thousandths.units(1 + rng.below(scale))
+    known = Advice { chatter_limit, tolerant_limit, depth, limited_by: :chatter }
+    rows.push(Row {
+      rpm: 1000 + i,
+      motor_limit: depth + Thousandths.units(1 + rng.below(scale)),
+      advice: if rng.below(10) == 0 { none } else { known },
+    })
+  }
+
+  rows
+}
+
 // Reads the command's CSV, and panics at a line that isn't a known speed's or an unknown one's.
 pub fn read_csv(text: Str) -> List<Row> {
   text.lines()[1..].map(line => read_row(line) else panic("a line of the CSV is malformed"))
