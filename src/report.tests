@@ -1,0 +1,47 @@
+import ./advice { Advice }
+import ./samples { rows_of }
+
+test "a job is described by its own numbers, and its name can't steer the terminal" {
+  var sample = samples.benchmark()
+  sample.name = "red\u{1b}[31m"
+  sample.cutter.teeth = 1
+  sample.cut = job.Cut { milling: :up, width_mm: 2.5, feed_per_tooth_mm: 0.08 }
+
+  lines = describe_job(sample)
+  expect lines[0].starts_with("red") and not lines[0].contains("\u{1b}")
+  expect lines[1..] == [
+    "10 mm cutter, 1 tooth, up milling 2.5 mm wide, 0.08 mm per tooth",
+    "No mode is given along y, so the tool is taken as rigid that way",
+  ]
+}
+
+// The benchmark feeds 0.2 mm a revolution in a 10 mm slot, and each 1000 mm³ takes 600 J to cut.
+test "a pick's feed, removal, torque and power are those worked out by hand" {
+  known = Advice { chatter_limit: 9, tolerant_limit: 8, depth: 5, limited_by: :flutes }
+  picks = [
+    Row { rpm: 12_000, motor_limit: 7, advice: known },
+    Row { rpm: 6000, motor_limit: 2.5, advice: Advice { ..known, depth: 2.5, limited_by: :motor } },
+  ]
+
+  expect list_picks(samples.benchmark(), picks) == [
+    "   speed  depth    feed  removal  torque  power  limited by",
+    "     rpm     mm  mm/min  cm³/min      Nm     kW",
+    "1  12000  5.000    2400    120.0    0.95   1.20  flutes",
+    "2   6000  2.500    1200     30.0    0.48   0.30  motor",
+  ]
+}
+
+test "the unknown speeds are counted, and listed as ranges" {
+  expect list_unknown(rows_of([1, 1])).is_empty()
+  expect list_unknown(rows_of([0]))
+    == ["Unknown: the sweep didn't cover 1 of 1 speed", "  1000 rpm"]
+  expect list_unknown(rows_of([0, 0, 1, 0, 1, 1, 0, 0, 0, 1, 0]))
+    == ["Unknown: the sweep didn't cover 7 of 11 speeds", "  1000-1001, 1003, 1006-1008, 1010 rpm"]
+}
+
+test "ranges after the fourth are counted, and not named" {
+  expect list_unknown(rows_of([1, 0, 1, 0, 1, 0, 1, 0, 1, 0, 0, 1])) == [
+    "Unknown: the sweep didn't cover 6 of 12 speeds",
+    "  1001, 1003, 1005, 1007 rpm, and 1 more range",
+  ]
+}
