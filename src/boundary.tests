@@ -29,6 +29,21 @@ test "so are drawn jobs" (seed: u32) {
   expect_real_limit(sample, boundary_of(sample), 2000 + Int(seed) * 7919 % 40_000)
 }
 
+test "so are harsh jobs, from slow speeds to very fast ones" (seed: u32) {
+  set_time_limit(120s)
+  sample = samples.drawn_harsh(seed)
+  boundary = boundary_of(sample)
+  for rpm in [700, 5000, 20_000, 90_000] {
+    expect_real_limit(sample, boundary, rpm + Int(seed) % rpm)
+  }
+}
+
+test "so is a tool with many modes" {
+  sample = samples.many_modes()
+  boundary = boundary_of(sample)
+  for rpm in 3000..=90_000 by 1500 { expect_real_limit(sample, boundary, rpm) }
+}
+
 test "so is a tool that's the same in both directions" {
   var sample = samples.benchmark()
   sample.modes.push(job.Mode { ..sample.modes[0], direction: :y })

@@ -10,6 +10,24 @@ test "a mode gives way by 1/k at rest, and lags a quarter wave at resonance" {
   expect compliance(modes, :y, 500.0) == complex.zero
 }
 
+// The Nyquist tests use `compliance` too, so they wouldn't notice a slip in it.
+test "the compliance is the sum of every spring, mass and damper along its direction" {
+  modes = samples.many_modes().modes
+  (direction, hz) = (each(Direction.all), each(0.0, 415.0, 1900.0, 3800.0, 20_000.0))
+
+  var sum = complex.zero
+  for mode in modes.filter(mode => mode.direction == direction) {
+    spring = 1000.0 * mode.stiffness_n_per_um
+    mass = spring / (tau * mode.frequency_hz).powi(2)
+    damper = 2.0 * mode.damping_ratio * (spring * mass).sqrt()
+    (re, im) = (spring - mass * (tau * hz).powi(2), damper * tau * hz)
+    sum.re += re / (re * re + im * im)
+    sum.im -= im / (re * re + im * im)
+  }
+
+  expect compliance(modes, direction, hz).minus(sum).magnitude() < 1e-9 * sum.magnitude()
+}
+
 test "each depth and phase solves the characteristic equation" (tenths_of_hz: u16) {
   sample = samples.aluminium()
   matrix = forces.force_matrix(sample)

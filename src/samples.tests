@@ -64,6 +64,18 @@ pub fn drawn_harsh(seed: u32) -> Job {
   sample
 }
 
+// A job with twelve modes, of which the last ones are the weakest.
+pub fn many_modes() -> Job {
+  modes = List.filled_by(12, i => Mode {
+    direction: if i % 2 == 0 { :x } else { :y },
+    frequency_hz: 400.0 + 310.0 * F64(i),
+    damping_ratio: 0.03,
+    stiffness_n_per_um: 120.0 - 10.0 * F64(i),
+  })
+
+  Job { ..aluminium(), modes }
+}
+
 // A spindle whose torque rises and falls through 2 to 20 points, up to at least 1000 rpm.
 pub fn drawn_spindle(seed: u32) -> Spindle {
   var rng = random.new(u64(seed)), torque_curve = List<TorquePoint>(), rpm = 0

@@ -49,6 +49,11 @@ test "it stays steady with a tiny tolerance, and with a large one" {
   expect_steady(samples.aluminium(), each(0.01, 15), 200)
 }
 
+test "it stays steady with many modes" {
+  set_time_limit(120s)
+  expect_steady(samples.many_modes(), 3, 100)
+}
+
 // Each mode is a direction, a frequency, a damping ratio and a stiffness.
 fn sharp_job(
   modes: [(Direction, F64, F64, F64)],
