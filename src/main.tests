@@ -1,5 +1,9 @@
 // These tests run the real main on a simulated machine.
+import json
+import math { tau }
+import random
 import server/scenarios { CommandResult, read_file, run_command, write_file }
+import ./nyquist
 import ./samples
 
 // The example has a narrower range of speeds here, to keep the tests quick.
@@ -104,6 +108,68 @@ test "the heading and every output follow the options" with scenarios {
       {report.list_unknown(rows).join("\n")}
 
       """
+  })
+}
+
+// A hundred speeds of a drawn machine. Any of its torque, power, flutes or lobes may be the limit.
+fn drawn_machine(seed: u32, edit rng: random.Rng) -> job.Job {
+  var sample = samples.drawn(seed)
+  torque_nm = units.Thousandths.units(500 + rng.below(10_000))
+  min_rpm = 3000 + rng.below(25_000)
+  sample.material.edge_n_per_mm = 0.0
+  sample.cutter.flute_length_mm = units.Thousandths.units(1000 + rng.below(30_000))
+  sample.spindle = job.Spindle {
+    min_rpm,
+    max_rpm: min_rpm + 99,
+    max_power_kw: units.Thousandths.units(1000 + rng.below(15_000)),
+    torque_curve: List.filled_by(7, i => job.TorquePoint { rpm: 5000 * i, torque_nm }),
+  }
+
+  sample
+}
+
+// The share of the motor that a cut takes, from the energy that each mm³ of chips needs.
+fn share_of_motor(sample: job.Job, rpm: Int, depth_mm: F64) -> F64 {
+  mm_per_second = sample.cut.feed_per_tooth_mm * F64(sample.cutter.teeth * rpm) / 60.0
+  mm3_per_second = mm_per_second * units.to_float(sample.cut.width_mm) * depth_mm
+  watts = sample.material.tangential_n_per_mm2 * mm3_per_second / 1000.0
+
+  turning = units.to_float(sample.spindle.torque_curve[0].torque_nm) * F64(rpm) * tau / 60.0
+  rating = sample.spindle.max_power_kw else panic("a drawn machine has a rating")
+  watts / min(turning, 1000.0 * units.to_float(rating))
+}
+
+// This sees only what a customer does: a job, a command line, the CSV and the table.
+test "a saved setting doesn't chatter, stall the motor or bury the flutes" (seed: u32)
+    with scenarios {
+  set_time_limit(120s)
+  var rng = random.new(u64(seed) + 1)
+  sample = drawn_machine(seed, edit rng)
+  (margin, tolerance) = (rng.below(60), rng.below(9))
+
+  with_tool(() => {
+    write_file("job.json", json.encode(sample))
+    printed = run_command("job.json --margin {margin} --tolerance {tolerance} --csv a").stdout
+    rows = samples.read_csv(read_file("a") else panic("it was saved"))
+    expect rows.map(row => row.rpm) == List.filled_by(100, i => sample.spindle.min_rpm + i)
+
+    for row in rows {
+      known = row.advice else panic("a full sweep covers every speed")
+      depth_mm = units.to_float(known.depth)
+      expect 0 < known.depth <= sample.cutter.flute_length_mm
+      expect share_of_motor(sample, row.rpm, depth_mm) <= 1.0
+      expect share_of_motor(sample, row.rpm, units.to_float(row.motor_limit) + 0.001) > 0.999
+
+      if row.rpm % 10 == 0 {
+        actual = samples.with_errors(sample, F64(tolerance) / 100.0, edit rng)
+        expect not nyquist.chatters(actual, row.rpm, depth_mm * 100.0 / F64(100 - margin))
+      }
+    }
+
+    best =
+      rows.min_by(row => -(row.advice?.depth.units else 0) * row.rpm) else panic("there are rows")
+    first_pick = printed.lines().first_where(line => line.starts_with("1 ")) else ""
+    expect first_pick.words().list()[..3].join(" ") == "1 {best.rpm} {best.advice?.depth else 0}"
   })
 }
 

@@ -76,6 +76,16 @@ pub fn many_modes() -> Job {
   Job { ..aluminium(), modes }
 }
 
+// Gives each mode a frequency error of its own. A third of the errors are at an extreme.
+pub fn with_errors(sample: Job, largest: F64, edit rng: random.Rng) -> Job {
+  modes = sample.modes.map(mode => {
+    error = largest * (3.0 * rng.float() - 1.5).clamp(-1.0, 1.0)
+    Mode { ..mode, frequency_hz: mode.frequency_hz * (1.0 + error) }
+  })
+
+  Job { ..sample, modes }
+}
+
 // A spindle whose torque rises and falls through 2 to 20 points, up to at least 1000 rpm.
 pub fn drawn_spindle(seed: u32) -> Spindle {
   var rng = random.new(u64(seed)), torque_curve = List<TorquePoint>(), rpm = 0

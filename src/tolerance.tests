@@ -2,7 +2,7 @@ import random
 import ./boundary { Boundary }
 import ./job { Cut, Direction, Job }
 import ./nyquist
-import ./samples
+import ./samples { with_errors }
 
 fn shifted_lobes(job: Job, tolerance: Percent) -> Boundary {
   boundary.merge(trace(forces.force_matrix(job), job.modes, tolerance))
@@ -11,16 +11,6 @@ fn shifted_lobes(job: Job, tolerance: Percent) -> Boundary {
 fn limit_mm(merged: Boundary, job: Job, rpm: units.Speed) -> F64 {
   piece = merged.lowest(lobes.tooth_period(job.cutter.teeth, rpm)) else panic("there's a lobe")
   units.to_float(piece.depth)
-}
-
-// A third of the errors are at an extreme.
-fn with_errors(sample: Job, largest: F64, edit rng: random.Rng) -> Job {
-  modes = sample.modes.map(mode => {
-    error = largest * (3.0 * rng.float() - 1.5).clamp(-1.0, 1.0)
-    Mode { ..mode, frequency_hz: mode.frequency_hz * (1.0 + error) }
-  })
-
-  Job { ..sample, modes }
 }
 
 fn expect_steady(sample: Job, tolerance: Percent, trials: Int) {

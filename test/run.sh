@@ -28,6 +28,16 @@ expect_text out '░░████1████░░'
 expect_text out '1  18167  7.654    8175    500.6    4.73   9.00  motor'
 expect_text out '2   9111  8.376    4100    274.7    5.18   4.94  chatter'
 
+# A link to the job is the job.
+cp "$examples/aluminium.json" job.json
+ln job.json hard
+ln -s job.json soft
+for link in hard soft; do
+  expect_exit 2 "$PROGRAM" job.json --csv "$link"
+  expect_text err 'would overwrite the job'
+  cmp job.json "$examples/aluminium.json"
+done
+
 expect_exit 2 "$PROGRAM" missing
 expect_text err 'no such file or folder'
 
