@@ -59,6 +59,33 @@ test "a tool that only chatters beyond a kilometre has no pieces" {
   expect trace(forces.force_matrix(samples.aluminium()), modes).is_empty()
 }
 
+test "a tool that's all but rigid at rest is still traced up to its resonance" {
+  mode = Mode {
+    direction: :x,
+    frequency_hz: 5000.0,
+    damping_ratio: 0.0001,
+    stiffness_n_per_um: 1e5,
+  }
+
+  pieces = trace(ForceMatrix { xx: -10.0, xy: 0.0, yx: 0.0, yy: 0.0 }, [mode])
+  lowest = pieces.map(piece => piece.depth).min() else panic("there are lobes")
+  expect 1995 <= lowest <= 2000.2  // 2 k ζ (1 + ζ) / 10
+}
+
+test "nothing chatters within a kilometre beyond where the trace stops" (seed: u32) {
+  sample = samples.drawn_harsh(seed)
+  matrix = forces.force_matrix(sample)
+  var hz = 1.0, has_stopped = false
+  while hz < 1e7 {
+    has_stopped = has_stopped or is_past_all_lobes(matrix, sample.modes, hz)
+    (a, b) = eigen.eigenvalues(matrix, sample.modes, hz)
+    expect not has_stopped or 2.0 * max(a.magnitude(), b.magnitude()) <= 1e-6
+    hz *= 1.02
+  }
+
+  expect has_stopped
+}
+
 test "any modes that a job may have are traced to the end" (first: Mode, second: Mode) {
   pieces = trace(forces.force_matrix(samples.aluminium()), [first, second])
   expect pieces.size < 200_000

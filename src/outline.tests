@@ -29,6 +29,16 @@ test "no compliance lies outside the outline by over 0.2% of its own size" (seed
   }
 }
 
+// The eigenvalues are only worked out at the points, so a long side could hide the worst of them.
+test "no side is longer than a fifth of its start's distance from zero" (seed: u32) {
+  modes = samples.drawn_harsh(seed).modes
+  points =
+    around(modes, modes[0].direction, 0.9 * modes[0].frequency_hz, 1.1 * modes[0].frequency_hz)
+  for i in 1..points.size {
+    expect points[i].minus(points[i - 1]).magnitude() <= 0.2001 * points[i - 1].magnitude()
+  }
+}
+
 test "a rigid direction's outline is the one point zero" {
   expect around(samples.benchmark().modes, :y, 900.0, 950.0) == [complex.zero]
 }

@@ -122,7 +122,7 @@ fn may_bend(start: Complex, end: Complex, apart: F64) -> Bool {
 fn Worst.add_line(edit self, start: Complex, end: Complex) {
   if start.re <= 0.0 and end.re <= 0.0 { return }
 
-  (first, last) = (slot_of(start), slot_of(end))
+  (first, last) = (slot_of(first_to_chatter(start, end)), slot_of(first_to_chatter(end, start)))
   @add(first, start)
   @add(last, end)
   for slot in min(first, last) + 1..=max(first, last) {
@@ -133,6 +133,11 @@ fn Worst.add_line(edit self, start: Complex, end: Complex) {
     @add(slot - 1, crossing)
     @add(slot, crossing)
   }
+}
+
+// Where a line starts to chatter. An end that can't may lie on the other side of the real axis.
+fn first_to_chatter(start: Complex, end: Complex) -> Complex {
+  if start.re >= 0.0 { start } else { start.toward(end, start.re / (start.re - end.re)) }
 }
 
 type Slot = Int where 0 <= it < slots

@@ -128,6 +128,29 @@ test "the limit isn't needlessly low: some error brings the boundary within 6% o
   expect left.is_empty()
 }
 
+fn expect_line_in_slots(start: Complex, end: Complex) {
+  var worst = Worst {}
+  worst.add_line(start, end)
+  for step in 0..=200 {
+    point = start.toward(end, F64(step) / 200.0)
+    expect worst.inverse_depths[slot_of(point)] >= 2.0 * point.re - 1e-9
+  }
+}
+
+// The offsets keep the line away from zero, where an eigenvalue has no phase.
+test "each slot that a line crosses gets the worst point on it" (from: (i8, i8), to: (i8, i8)) {
+  expect_line_in_slots(
+    Complex { re: F64(from.0) + 0.3137, im: F64(from.1) + 0.1709 },
+    Complex { re: F64(to.0) + 0.3137, im: F64(to.1) + 0.1709 },
+  )
+}
+
+test "so does each slot of a line that comes round the far side of zero" {
+  (start, end) = (Complex { re: -0.69, im: 0.17 }, Complex { re: 0.31, im: -0.83 })
+  expect_line_in_slots(start, end)
+  expect_line_in_slots(end, start)
+}
+
 test "any mode that a job may have is traced to the end" (mode: Mode, tolerance: Percent) {
   set_time_limit(120s)
   expect trace(forces.force_matrix(samples.aluminium()), [mode], tolerance).size < 3_000_000
