@@ -13,6 +13,20 @@ test "each part is drawn where its numbers put it" {
   expect drawn.contains(">1: 1000 rpm, 1.000 mm<")
 }
 
+test "each marker has its pick's number, and the best is drawn last" {
+  rows = rows_of([0.5, 1, 0.25])
+  drawn = svg([], rows, [rows[1], rows[0]])
+  (before, after) = drawn.cut_text(`<circle cx="599" cy="200"`)
+  expect before.contains(
+    `<text x="299" y="304" text-anchor="middle" font-size="12" fill="white">2<`
+  )
+  expect before.contains(">2: 1000 rpm, 0.500 mm<")
+
+  best = after else panic("the best has a marker")
+  expect best.contains(`<text x="599" y="204" text-anchor="middle" font-size="12" fill="white">1<`)
+  expect best.contains(">1: 1001 rpm, 1.000 mm<")
+}
+
 test "a curve is left off above the plot" {
   drawn = curve(0, [1, 9, 9, 1], DepthAxis { step: 1000, ticks: 2 }, blue).xml()
   expect drawn.contains(`d="M0.5 200L1.5 0M3.5 200"`)
