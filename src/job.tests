@@ -43,6 +43,35 @@ test "values that contradict each other are refused" {
     == `"sweep": from_hz has to be at least 0 and below to_hz`
 }
 
+test "a job needs a mode" {
+  modes = samples.aluminium_json.cut_text(`"modes": [`).1?.cut(']').0 else panic("it has modes")
+  expect complaint(modes, "") == `"modes": needs at least one mode`
+}
+
+test "a torque curve may start at the lowest speed, and a cut may be as wide as the cutter" {
+  expect complaint(`"rpm": 0`, `"rpm": 3000`) == "accepted"
+  expect complaint(`"width_mm": 8`, `"width_mm": 16`) == "accepted"
+}
+
+test "each range is accepted up to the ends that its message gives, and no further" {
+  (field, given, inside, outside) = each(
+    ("flute_length_mm", "20", ["0.001", "10000"], ["0", "10000.001"]),
+    ("teeth", "3", ["1", "1000"], ["0", "1001"]),
+    ("frequency_hz", "910", ["1", "1e6"], ["0.99", "1000001"]),
+    ("damping_ratio", "0.032", ["0.0001", "0.999"], ["0.00009", "1"]),
+    ("stiffness_n_per_um", "14", ["0.0001", "1e5"], ["0.00009", "100001"]),
+    ("tangential_n_per_mm2", "796", ["1", "1e5"], ["0.99", "100001"]),
+    ("radial_n_per_mm2", "169", ["0", "1e5"], ["-0.01", "100001"]),
+    ("feed_per_tooth_mm", "0.15", ["0.00001", "100"], ["0.000009", "100.01"]),
+  )
+
+  entry = "\"{field}\": "
+  for value in inside { expect complaint(entry + given, entry + value) == "accepted" }
+  for value in outside {
+    expect complaint(entry + given, entry + value).contains("{field}\": must be")
+  }
+}
+
 test "a misspelled limit is refused" {
   expect complaint("max_power_kw", "max_power")
     == `"spindle": line 15: max_power isn't allowed here. Did you mean max_power_kw?`

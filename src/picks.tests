@@ -15,6 +15,7 @@ fn picked(rates: [Int], count: Count = 9) -> List<Int> {
 test "each hill gives one speed, and the best comes first" {
   expect picked([10, 50, 20, 90, 100, 30, 70]) == [5, 7, 2]
   expect picked([10, 50, 20, 90, 100, 30, 70], count: 2) == [5, 7]
+  expect picked([10, 50, 20, 90, 100, 30, 70], count: 1) == [5]
 }
 
 test "a dip of a tenth or less doesn't part two hills" {
