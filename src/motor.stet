@@ -69,11 +69,6 @@ proof fn lesser_is_under(low: TorquePoint, high: TorquePoint, rpm: Int, torque: 
   require low.rpm <= rpm <= high.rpm, torque <= torque_of(low), torque <= torque_of(high)
 
   claim is_under(low, high, rpm, torque)
-
-  prove torque * (high.rpm - rpm) <= torque_of(low) * (high.rpm - rpm)
-  prove torque * (rpm - low.rpm) <= torque_of(high) * (rpm - low.rpm)
-  prove torque * (high.rpm - rpm) * low.rpm <= torque_of(low) * (high.rpm - rpm) * low.rpm
-  prove torque * (rpm - low.rpm) * high.rpm <= torque_of(high) * (rpm - low.rpm) * high.rpm
 }
 
 proof fn mean_is_under_larger(value: Int, a: Int, b: Int, a_weight: Int, b_weight: Int) {
@@ -99,8 +94,6 @@ fn torque_on(curve: TorqueCurve, rpm: Speed) -> Torque {
   // A speed is on two of the curve's lines only at the point where they join.
   prove every j in 0..curve.size {
     every i in 0..j { curve[i].rpm < curve[j].rpm }
-  } by {
-    speeds_rise(curve, j)
   }
 
   prove every i in 1..curve.size { meets_its_points(curve[i - 1], curve[i], rpm) } by {
@@ -122,14 +115,6 @@ proof fn lines_meet_their_points(low: TorquePoint, high: TorquePoint, rpm: Speed
   require low.rpm < high.rpm
 
   claim meets_its_points(low, high, rpm)
-}
-
-proof fn speeds_rise(curve: TorqueCurve, last: Int) {
-  require 0 <= last < curve.size
-
-  claim every i in 0..last { curve[i].rpm < curve[last].rpm }
-
-  if last > 0 { speeds_rise(curve, last - 1) }
 }
 
 fn within_rating(torque: Torque, rating: Kilowatts, rpm: Speed) -> Torque {
