@@ -74,19 +74,37 @@ low speeds. Confirm such settings with a test cut.
 Proved, given the computed lobes, the speeds that each passes over, and the cut's torque per mm:
 
 - A recommended depth lies below every lobe by the margin, including the lobes computed for
-  frequency errors. It's within the torque curve, the rated power and the flutes.
-- It's the deepest that those lobes, the flutes and the computed motor limit allow.
+  frequency errors. It's within the torque curve, the rated power and the flutes, and a micrometre
+  more wouldn't be.
+- The motor limit is the deepest cut that the torque curve and the rated power allow, however many
+  points the curve has. The chatter limit is the lowest lobe, and the tolerant limit is the lowest
+  once those for frequency errors are added.
 - Every whole speed in the spindle's range is mapped, and no other.
 - A speed gets a depth only if its lowest lobe is from inside the sweep. It's unknown only if it has
   no lobe, or a lowest one from outside.
-- Each pick is one of those settings, and none of them removes more metal than the first pick.
+- Each pick is one of those settings, and none of them removes more metal than the first pick. The
+  picks are in order of the metal that they remove.
 
-Only tested:
+Proved, on the way from the options to the outputs:
 
-- The lobes themselves, against textbook values, the Nyquist criterion and a cut simulated in time.
+- The lobes are traced for the job that was read and the whole `--tolerance`, and none is dropped.
+  The map uses the `--margin` that was given, and each output is handed that map or its picks.
+- The numbers in a speed's CSV cells read back as its own. It's marked `unknown` just when it is,
+  and then has no chatter limits and no recommended depth.
+- A column of a drawing promises no more than any speed that falls in it, and is unknown if one of
+  them is.
+
+The proofs stop there, and say nothing of a run that panics. The rest is only tested:
+
+- The lobes themselves and the speeds that they pass over, against textbook values, the Nyquist
+  criterion and a cut simulated in time.
 - That the lobes for frequency errors cover every mix of errors, against the Nyquist criterion with
-  drawn errors.
-- The cut's forces and torque, and that the motor limit isn't needlessly low.
-- Reading the job, the choice of picks after the first, the table, the drawings and the CSV.
+  drawn errors. The drawn jobs have damping from 0.01% to 30%, and tolerances up to 10%. The lobes
+  are followed in short steps with a small allowance, and no proof says that it's always enough.
+- The cut's forces and torque, against sums over the teeth.
+- Which hills are picked after the first, against a plain search.
+- Reading the job and the options, the table, the list of unknown speeds, the CSV's heading and
+  lines, where the drawings put each column, and that no output overwrites the job.
+- The whole command, on drawn machines: the saved settings are tried for chatter, torque and power.
 
 The job's ranges are checked as it's read.
