@@ -1,7 +1,7 @@
 import ./forces
 import ./job { Job }
 import ./nyquist
-import ./samples
+import ./samples { job_of }
 import ./simulation
 
 fn boundary_of(job: Job) -> Boundary { merge(lobes.trace(forces.force_matrix(job), job.modes)) }
@@ -50,6 +50,28 @@ test "so is a tool that's the same in both directions" {
   sample.cut.width_mm = each(0.5, 2.0, 5.0, 10.0)
   boundary = boundary_of(sample)
   for rpm in 3000..=30_000 by 500 { expect_real_limit(sample, boundary, rpm) }
+}
+
+fn expect_limit_under_chatter(job: Job, rpm: units.Speed, depth: Millimetres) {
+  expect nyquist.chatters(job, rpm, units.to_float(depth))
+  limit = boundary_of(job).limit(lobes.tooth_period(job.cutter.teeth, rpm), none)
+    else panic("a full sweep covers every speed")
+  expect limit < depth
+}
+
+// At the tip of a turn only a thin band of depths chatters, and a deeper cut is steady again.
+test "the boundary is under the last speed that a lobe reaches before it turns back" {
+  modes: List<(job.Direction, F64, F64, F64)> = [
+    (:y, 556.0, 0.01, 182.4),
+    (:y, 512.0, 0.026, 3.6),
+    (:y, 1496.0, 0.048, 12.6),
+  ]
+  expect_limit_under_chatter(job_of(modes, 2, 235.0, 11, :down), 25_331, 2.067)
+}
+
+test "it's under the sharp turn that a lobe takes where the two eigenvalues nearly meet" {
+  sample = job_of([(:y, 807.0, 0.041, 88.8), (:x, 736.119, 0.012, 13.226127)], 3, 438.0, 4.5, :down)
+  expect_limit_under_chatter(sample, each(35_160, 35_171), 16.95)
 }
 
 // Four teeth in a slot push the same way at every angle, so here the averaged model is exact.

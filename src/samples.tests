@@ -1,7 +1,7 @@
 // Jobs that several modules' tests share.
 import random
 import ./advice { Advice, Limit, Row }
-import ./job { Job, Mode, Spindle, TorquePoint }
+import ./job { Cut, Direction, Job, Mode, Spindle, TorquePoint }
 import ./units { Millimetres, Thousandths }
 
 pub const aluminium_json: Str = embed "../examples/aluminium.json"
@@ -25,6 +25,25 @@ pub fn benchmark() -> Job {
       }
     }
     `)
+}
+
+// Each mode is a direction, a frequency, a damping ratio and a stiffness.
+pub fn job_of(
+  modes: [(Direction, F64, F64, F64)],
+  teeth: job.Teeth,
+  radial: F64,
+  width: job.Length,
+  milling: job.Milling,
+) -> Job {
+  var sample = aluminium()
+  sample.modes = modes.map(((direction, frequency_hz, damping_ratio, stiffness_n_per_um)) => {
+    Mode { direction, frequency_hz, damping_ratio, stiffness_n_per_um }
+  })
+
+  sample.cutter.teeth = teeth
+  sample.material.radial_n_per_mm2 = radial
+  sample.cut = Cut { ..sample.cut, milling, width_mm: width }
+  sample
 }
 
 // A job that a real machine could have. Half of them have modes close enough to couple.

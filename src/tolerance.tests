@@ -1,8 +1,8 @@
 import random
 import ./boundary { Boundary }
-import ./job { Cut, Direction, Job }
+import ./job { Job }
 import ./nyquist
-import ./samples { with_errors }
+import ./samples { job_of, with_errors }
 
 fn shifted_lobes(job: Job, tolerance: Percent) -> Boundary {
   boundary.merge(trace(forces.force_matrix(job), job.modes, tolerance))
@@ -44,25 +44,6 @@ test "it stays steady with many modes" {
   expect_steady(samples.many_modes(), 3, 100)
 }
 
-// Each mode is a direction, a frequency, a damping ratio and a stiffness.
-fn sharp_job(
-  modes: [(Direction, F64, F64, F64)],
-  teeth: job.Teeth,
-  radial: F64,
-  width: job.Length,
-  milling: job.Milling,
-) -> Job {
-  var sample = samples.aluminium()
-  sample.modes = modes.map(((direction, frequency_hz, damping_ratio, stiffness_n_per_um)) => {
-    Mode { direction, frequency_hz, damping_ratio, stiffness_n_per_um }
-  })
-
-  sample.cutter.teeth = teeth
-  sample.material.radial_n_per_mm2 = radial
-  sample.cut = Cut { ..sample.cut, milling, width_mm: width }
-  sample
-}
-
 // Tries the speeds around `rpm`, on a tool that really has these frequencies.
 fn expect_steady_near(sample: Job, tolerance: Percent, actual_hz: [F64], rpm: Int) {
   var actual = copy sample
@@ -80,21 +61,21 @@ fn expect_steady_near(sample: Job, tolerance: Percent, actual_hz: [F64], rpm: In
 // An outline that's only accurate at the resonance's peak puts this limit 50% too high.
 test "it stays steady on the far flank of a sharp resonance" {
   set_time_limit(120s)
-  sample = sharp_job([(:y, 395.4, 0.0015, 3.0), (:x, 542.8, 0.0016, 1.3)], 11, 549.0, 16, :up)
+  sample = job_of([(:y, 395.4, 0.0015, 3.0), (:x, 542.8, 0.0016, 1.3)], 11, 549.0, 16, :up)
   expect_steady_near(sample, 10, [434.9, 495.7], 7778)
 }
 
 test "it stays steady where the two eigenvalues nearly meet" {
-  sample = sharp_job([(:y, 328.5, 0.00107, 82.6), (:x, 435.8, 0.0028, 16.56)], 1, 12.0, 14, :up)
+  sample = job_of([(:y, 328.5, 0.00107, 82.6), (:x, 435.8, 0.0028, 16.56)], 1, 12.0, 14, :up)
   expect_steady_near(sample, 0.3, [329.3, 434.5], 18_421)
 }
 
 test "it stays steady where a lobe only just gets into a slot of phase" {
-  first = sharp_job([(:y, 1946.7, 0.00021, 255.0), (:y, 9558.5, 0.00174, 1773.0)], 7, 0.0, 9.5, :up)
+  first = job_of([(:y, 1946.7, 0.00021, 255.0), (:y, 9558.5, 0.00174, 1773.0)], 7, 0.0, 9.5, :up)
   expect_steady_near(first, 2, [1907.8, 9749.6], 10_946)
 
   second =
-    sharp_job([(:y, 9689.641, 0.0001186, 393.2), (:x, 2492.794, 0.000163, 343.5)], 6, 489.5, 3, :up)
+    job_of([(:y, 9689.641, 0.0001186, 393.2), (:x, 2492.794, 0.000163, 343.5)], 6, 489.5, 3, :up)
   expect_steady_near(second, 0.01, [9690.582, 2492.732], 189_204)
 }
 
