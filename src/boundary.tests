@@ -1,3 +1,4 @@
+import ./eigen
 import ./forces
 import ./job { Job }
 import ./nyquist
@@ -72,6 +73,25 @@ test "the boundary is under the last speed that a lobe reaches before it turns b
 test "it's under the sharp turn that a lobe takes where the two eigenvalues nearly meet" {
   sample = job_of([(:y, 807.0, 0.041, 88.8), (:x, 736.119, 0.012, 13.226127)], 3, 438.0, 4.5, :down)
   expect_limit_under_chatter(sample, each(35_160, 35_171), 16.95)
+}
+
+// Drawn speeds would almost never hit the tip of a turn. So this goes the other way: it solves at
+// frequencies that the trace stepped over, and looks up the speeds that they chatter at.
+test "no point of a lobe lies under the boundary" (seed: u32) {
+  set_time_limit(120s)
+  sample = each(samples.drawn(seed), samples.drawn_harsh(seed), samples.drawn_meeting(seed))
+  (matrix, boundary) = (forces.force_matrix(sample), boundary_of(sample))
+  for piece in boundary.pieces.first_items(1500).filter(piece => piece.depth < 500) {
+    hz = 0.6 * piece.from.hz + 0.4 * piece.to.hz
+    (larger, smaller) = eigen.eigenvalues(matrix, sample.modes, hz)
+    for eigenvalue in [larger, smaller].filter(found => eigen.inverse_depth(found) > 1.0 / 500.0) {
+      for waves in [0.0, 1.0] {
+        lowest =
+          boundary.lowest((waves + eigen.phase(eigenvalue)) / hz) else panic("there's a lobe")
+        expect units.to_float(lowest.depth) <= 1.0 / eigen.inverse_depth(eigenvalue)
+      }
+    }
+  }
 }
 
 // Four teeth in a slot push the same way at every angle, so here the averaged model is exact.

@@ -1,6 +1,9 @@
 // Jobs that several modules' tests share.
 import random
 import ./advice { Advice, Limit, Row }
+import ./complex { Complex }
+import ./eigen
+import ./forces
 import ./job { Cut, Direction, Job, Mode, Spindle, TorquePoint }
 import ./units { Millimetres, Thousandths }
 
@@ -81,6 +84,39 @@ pub fn drawn_harsh(seed: u32) -> Job {
   }
 
   sample
+}
+
+// A job with two ordinary modes, whose eigenvalues meet near a resonance, or nearly do. They turn
+// a corner there, and the least change in a compliance moves them far.
+pub fn drawn_meeting(seed: u32) -> Job {
+  var rng = random.new(u64(seed))
+  loop {
+    sample = drawn(u32(rng.below(1_000_000)))
+    y = Mode { ..sample.modes[0], direction: :y }
+    hz = y.frequency_hz * (1.0 + y.damping_ratio * (6.0 * rng.float() - 3.0))
+    wanted = meeting_ratio(forces.force_matrix(sample)).times(eigen.mode_compliance(y, hz))
+    detuned_hz = hz * (1.0 + between(1e-9, 1e-3, edit rng))
+    x = x_mode_with(wanted, detuned_hz, between(0.008, 0.06, edit rng)) else continue
+    return Job { ..sample, modes: [y, x] }
+  }
+}
+
+// A ratio of the compliance along x to that along y at which the discriminant is zero.
+fn meeting_ratio(matrix: forces.ForceMatrix) -> Complex {
+  (along, across) = (matrix.xx * matrix.yy, matrix.xy * matrix.yx)
+  root = Complex { re: 4.0 * across * (across - along), im: 0.0 }.sqrt()
+  root.plus(Complex { re: along - 2.0 * across, im: 0.0 }).scaled(1.0 / (matrix.xx * matrix.xx))
+}
+
+// Returns the mode that has this compliance at `hz`, if a real tool could have it.
+fn x_mode_with(compliance: Complex, hz: F64, damping_ratio: F64) -> Mode? {
+  stiffness = compliance.reciprocal().scaled(0.001)
+  shift = damping_ratio * stiffness.re / stiffness.im
+  ratio = shift.hypot(1.0) - shift
+  stiffness_n_per_um = stiffness.im / (2.0 * damping_ratio * ratio)
+  if not (0.3 < ratio < 3.0 and 1.0 < stiffness_n_per_um < 500.0) { return none }
+
+  Mode { direction: :x, frequency_hz: hz / ratio, damping_ratio, stiffness_n_per_um }
 }
 
 // A job with twelve modes, of which the last ones are the weakest.
