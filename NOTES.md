@@ -31,6 +31,7 @@
 - Depths are rounded down to a micrometre. A speed whose depth rounds to zero isn't picked.
 - The boundary errs low, by up to about 0.6%. Above a metre it may err lower, and a speed with no
   lobe under a kilometre is unknown.
+- Where a lobe turns back, the boundary jumps. The low side of the jump may reach a few rpm too far.
 - The limit under frequency errors errs low too, typically by 1 to 2%, and by more on a steep flank.
   Its lobes count even if they lie outside the sweep.
 - A direction with no mode is taken as rigid, and the report says so.

@@ -1,6 +1,7 @@
 // Follows both eigenvalues through the chatter frequencies, and cuts their curves into short
 // pieces. A piece stands for the same stretch of every lobe, since lobes differ only in how many
 // whole waves lie between two teeth.
+import arrays
 import ./complex { Complex }
 import ./eigen
 import ./forces { ForceMatrix }
@@ -15,16 +16,23 @@ const deepest_mm = 1e6
 const depth_step = 0.005
 const eigenvalue_step = 0.02
 
+// How far an eigenvalue may stray from a straight piece, as a share of the piece's length. Less
+// than `noise` of the eigenvalue's own size may be rounding, which no halving would remove.
+const widest_bend = 0.02
+const noise = 1e-7
+
 // A curve can sag a little below both ends of a piece, so each piece is lowered by this share.
 const sag = 0.001
 
 // Where the eigenvalues meet, or one passes through zero, no step is small enough.
-const max_halvings = 16
+const max_halvings = 28
 
 pub data End { hz: F64, phase: F64 }
 
-// `depth` is at or just under the lowest point of the piece.
-pub data Piece { depth: Millimetres, from: End, to: End }
+// `depth` is at or just under the lowest point of the piece. `drift` is how far its phase may
+// stray from a straight line between the ends. Where a lobe turns back, that takes it over speeds
+// that lie beyond both of them.
+pub data Piece { depth: Millimetres, from: End, to: End, drift: F64 }
 
 // The time between two teeth, in seconds.
 pub fn tooth_period(teeth: Int, rpm: Speed) -> F64 { 60.0 / (F64(teeth) * F64(rpm)) }
@@ -34,10 +42,14 @@ pub fn tooth_period(teeth: Int, rpm: Speed) -> F64 { 60.0 / (F64(teeth) * F64(rp
 pub fn Piece.reaches(self, period: F64) -> Bool {
   from = @from.hz * period - @from.phase
   to = @to.hz * period - @to.phase
-  max(from, to).floor() >= max(min(from, to), 0.0)
+  (max(from, to) + @drift).floor() >= max(min(from, to) - @drift, 0.0)
 }
 
 data Sample { hz: F64, eigenvalues: (Complex, Complex) }
+
+// One eigenvalue over one step of frequency.
+data Curve { start: Complex, middle: Complex, end: Complex }
+
 type Tracer { forces: ForceMatrix, modes: [Mode], pieces: List<Piece> = [] }
 
 // Returns the pieces for all frequencies from zero up to where no more lobes can arise.
@@ -78,31 +90,49 @@ pub fn is_past_all_lobes(forces: ForceMatrix, modes: [Mode], hz: F64) -> Bool {
 }
 
 fn Tracer.add_between(edit self, from: Sample, to: Sample, halvings_left: Int) {
-  curves = eigen.pair_up(from.eigenvalues, to.eigenvalues)
-  if halvings_left > 0 and curves.any(((start, end)) => is_too_far(start, end)) {
-    middle = @sample((from.hz + to.hz) / 2.0)
+  middle = @sample((from.hz + to.hz) / 2.0)
+  curves = curves_through(from, middle, to)
+  if halvings_left > 0 and curves.any(curve => curve.is_too_long() or curve.is_too_bent()) {
     @add_between(from, middle, halvings_left - 1)
     @add_between(middle, to, halvings_left - 1)
     return
   }
 
-  for (start, end) in curves {
-    inverse_depth = max(eigen.inverse_depth(start), eigen.inverse_depth(end))
+  for curve in curves {
+    inverse_depth = max(eigen.inverse_depth(curve.start), eigen.inverse_depth(curve.end))
     depth = depth_of(inverse_depth, sag) else continue
     @pieces.push(Piece {
       depth,
-      from: End { hz: from.hz, phase: eigen.phase(start) },
-      to: End { hz: to.hz, phase: eigen.phase(end) },
+      from: End { hz: from.hz, phase: eigen.phase(curve.start) },
+      to: End { hz: to.hz, phase: eigen.phase(curve.end) },
+      drift: curve.drift(),
     })
   }
 }
 
-fn is_too_far(start: Complex, end: Complex) -> Bool {
-  if end.minus(start).magnitude() > eigenvalue_step * start.magnitude() { return true }
+fn curves_through(from: Sample, middle: Sample, to: Sample) -> [Curve; 2] {
+  back = eigen.pair_up(middle.eigenvalues, from.eigenvalues)
+  ahead = eigen.pair_up(middle.eigenvalues, to.eigenvalues)
+  arrays.map([0, 1], i => Curve { start: back[i].1, middle: back[i].0, end: ahead[i].1 })
+}
 
-  (from, to) = (eigen.inverse_depth(start), eigen.inverse_depth(end))
+fn Curve.is_too_long(self) -> Bool {
+  if @end.minus(@start).magnitude() > eigenvalue_step * @start.magnitude() { return true }
+
+  (from, to) = (eigen.inverse_depth(@start), eigen.inverse_depth(@end))
   larger = max(from, to)
   larger > 0.0 and (to - from).abs() > depth_step * max(larger, 1.0 / precise_to_mm)
+}
+
+// Where the eigenvalues nearly meet they turn a corner, which can lie within a short step.
+fn Curve.is_too_bent(self) -> Bool {
+  bend = @middle.minus(@start.toward(@end, 0.5)).magnitude()
+  bend > widest_bend * @end.minus(@start).magnitude() + noise * @middle.magnitude()
+}
+
+// A gentle curve strays furthest near its middle. That's doubled, for one that's lopsided.
+fn Curve.drift(self) -> F64 {
+  2.0 * (eigen.phase(@middle) - (eigen.phase(@start) + eigen.phase(@end)) / 2.0).abs()
 }
 
 // Rounds down to a micrometre, and returns none where no depth worth keeping chatters.

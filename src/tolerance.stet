@@ -83,8 +83,9 @@ fn trace_band(forces: ForceMatrix, modes: [Mode], error: F64, band: Band) -> Lis
     depth = lobes.depth_of(inverse_depth, sag) else continue
     pieces.push(Piece {
       depth,
-      from: End { hz: band.from_hz, phase: F64(slot + 1) / F64(slots) + drift },
-      to: End { hz: band.to_hz, phase: F64(slot) / F64(slots) - drift },
+      from: End { hz: band.from_hz, phase: F64(slot + 1) / F64(slots) },
+      to: End { hz: band.to_hz, phase: F64(slot) / F64(slots) },
+      drift,
     })
   }
 
