@@ -79,6 +79,23 @@ test "it stays steady where a lobe only just gets into a slot of phase" {
   expect_steady_near(second, 0.01, [9690.582, 2492.732], 189_204)
 }
 
+test "it stays steady where the errors can make the two eigenvalues meet" {
+  sample = job_of([(:y, 511.0, 0.012, 22.0), (:x, 461.276, 0.058, 333.176)], 3, 179.0, 16, :down)
+  expect_steady_near(sample, 0.04, [511.2043, 461.092], 16_529)
+}
+
+test "it stays steady with several heavily damped modes" {
+  modes: List<(job.Direction, F64, F64, F64)> = [
+    (:x, 298.0, 0.237, 8.2),
+    (:x, 380.0, 0.388, 2.5),
+    (:y, 373.0, 0.188, 12.1),
+    (:x, 376.0, 0.383, 11.2),
+  ]
+
+  sample = job_of(modes, 2, 258.0, 3.5, :down)
+  expect_steady_near(sample, 2, [303.959, 387.599, 365.541, 383.519], 5742)
+}
+
 // Tracing the tool that has the errors is a quick way to find the speeds that are worth a trial.
 test "it stays steady for harsh jobs, at drawn tolerances" (seed: u32) {
   set_time_limit(120s)
