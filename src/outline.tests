@@ -1,21 +1,29 @@
 import random
 import ./samples
 
-// How far a point lies outside a convex outline that runs anticlockwise.
+// How far a point lies outside a convex outline that runs anticlockwise. Looking along each side,
+// as well as out from it, finds a point beyond the tip of a thin outline.
 fn distance_outside(points: [Complex], point: Complex) -> F64 {
   var furthest_out = 0.0
   for i in 1..points.size {
-    side = points[i].minus(points[i - 1])
-    furthest_out = max(furthest_out, point.minus(points[i - 1]).cross(side) / side.magnitude())
+    along = complex.unit(points[i].minus(points[i - 1]).angle())
+    for heading in [along, Complex { re: along.im, im: -along.re }] {
+      corner = points.max_by(other => other.dot(heading)) else panic("there are points")
+      furthest_out = max(furthest_out, point.minus(corner).dot(heading))
+    }
   }
 
   furthest_out
 }
 
-test "no compliance lies outside the outline by over 0.2% of its own size" (seed: u32) {
+// Where the eigenvalues meet, they move by the square root of a change in a compliance.
+test "no compliance lies outside the outline by over a millionth of its own size" (seed: u32) {
   var rng = random.new(u64(seed) + 1)
   modes = samples.drawn_harsh(seed).modes.map(mode => Mode { ..mode, direction: :x })
-  (from_hz, to_hz) = (0.9 * modes[0].frequency_hz, 1.1 * modes[0].frequency_hz)
+  (centre, width) =
+    each((1.0, 0.1), (samples.between(0.5, 2.0, edit rng), samples.between(0.001, 0.1, edit rng)))
+  centre_hz = centre * modes[0].frequency_hz
+  (from_hz, to_hz) = ((1.0 - width) * centre_hz, (1.0 + width) * centre_hz)
   points = around(modes, :x, from_hz, to_hz)
   expect points.size > 2 and points.first() == points.last()
 
@@ -25,7 +33,7 @@ test "no compliance lies outside the outline by over 0.2% of its own size" (seed
       sum = sum.plus(eigen.mode_compliance(mode, samples.between(from_hz, to_hz, edit rng)))
     }
 
-    expect distance_outside(points, sum) <= 0.002 * sum.magnitude()
+    expect distance_outside(points, sum) <= 1e-6 * sum.magnitude()
   }
 }
 

@@ -113,6 +113,25 @@ test "it stays steady for harsh jobs, at drawn tolerances" (seed: u32) {
   }
 }
 
+// This tries every band of chatter frequencies, which drawn speeds don't. The ends are the worst.
+test "no point of a lobe that the errors allow lies under the limit" (seed: u32) {
+  set_time_limit(120s)
+  var rng = random.new(u64(seed) + 1)
+  sample = each(samples.drawn(seed), samples.drawn_harsh(seed), samples.drawn_meeting(seed))
+  (matrix, error) = (forces.force_matrix(sample), samples.between(0.0001, 0.03, edit rng))
+  for band in bands(matrix, sample.modes, error) {
+    pieces = trace_band(matrix, sample.modes, error, band)
+    for hz in [band.from_hz, band.to_hz, (band.from_hz + band.to_hz) / 2.0].filter(hz => hz > 0.0) {
+      (larger, smaller) = eigen.eigenvalues(matrix, with_errors(sample, error, edit rng).modes, hz)
+      for eigenvalue in [larger, smaller].filter(e => eigen.inverse_depth(e) > 1.0 / 500.0) {
+        reaching = pieces.filter(piece => piece.reaches(eigen.phase(eigenvalue) / hz))
+        limit = reaching.map(piece => piece.depth).min() else 1_000_000
+        expect units.to_float(limit) <= 1.0 / eigen.inverse_depth(eigenvalue)
+      }
+    }
+  }
+}
+
 test "the limit isn't needlessly low: some error brings the boundary within 6% of it" {
   set_time_limit(120s)
   sample = each(samples.aluminium(), samples.benchmark())
