@@ -113,6 +113,17 @@ test "it stays steady for harsh jobs, at drawn tolerances" (seed: u32) {
   }
 }
 
+// The pieces have to pass under each lobe that the actual tool has at this chatter frequency.
+fn expect_under_lobes(pieces: [Piece], actual: Job, hz: F64) {
+  (larger, smaller) = eigen.eigenvalues(forces.force_matrix(actual), actual.modes, hz)
+  for eigenvalue in [larger, smaller].filter(found => eigen.inverse_depth(found) > 1.0 / 500.0) {
+    period = eigen.phase(eigenvalue) / hz
+    limit = pieces.filter(piece => piece.reaches(period)).map(piece => piece.depth).min()
+      else panic("there's a lobe")
+    expect units.to_float(limit) <= 1.0 / eigen.inverse_depth(eigenvalue)
+  }
+}
+
 // This tries every band of chatter frequencies, which drawn speeds don't. The ends are the worst.
 test "no point of a lobe that the errors allow lies under the limit" (seed: u32) {
   set_time_limit(120s)
@@ -122,14 +133,26 @@ test "no point of a lobe that the errors allow lies under the limit" (seed: u32)
   for band in bands(matrix, sample.modes, error) {
     pieces = trace_band(matrix, sample.modes, error, band)
     for hz in [band.from_hz, band.to_hz, (band.from_hz + band.to_hz) / 2.0].filter(hz => hz > 0.0) {
-      (larger, smaller) = eigen.eigenvalues(matrix, with_errors(sample, error, edit rng).modes, hz)
-      for eigenvalue in [larger, smaller].filter(e => eigen.inverse_depth(e) > 1.0 / 500.0) {
-        reaching = pieces.filter(piece => piece.reaches(eigen.phase(eigenvalue) / hz))
-        limit = reaching.map(piece => piece.depth).min() else 1_000_000
-        expect units.to_float(limit) <= 1.0 / eigen.inverse_depth(eigenvalue)
-      }
+      expect_under_lobes(pieces, with_errors(sample, error, edit rng), hz)
     }
   }
+}
+
+test "nor does one from a step that passes where the eigenvalues meet" {
+  sample = job_of(
+    [(:y, 1751.892, 0.01073, 13.83655), (:x, 1751.156, 0.01117, 6.48726)],
+    5,
+    126.653,
+    1,
+    :up,
+  )
+  var actual = copy sample
+  actual.modes[0].frequency_hz = 1798.471
+  actual.modes[1].frequency_hz = 1769.089
+
+  band = Band { from_hz: 4073.77, to_hz: 4096.52 }
+  pieces = trace_band(forces.force_matrix(sample), sample.modes, 0.026588, band)
+  expect_under_lobes(pieces, actual, band.from_hz)
 }
 
 test "the limit isn't needlessly low: some error brings the boundary within 6% of it" {
