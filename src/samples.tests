@@ -102,7 +102,7 @@ pub fn drawn_meeting(seed: u32) -> Job {
 }
 
 // A ratio of the compliance along x to that along y at which the discriminant is zero.
-fn meeting_ratio(matrix: forces.ForceMatrix) -> Complex {
+pub fn meeting_ratio(matrix: forces.ForceMatrix) -> Complex {
   (along, across) = (matrix.xx * matrix.yy, matrix.xy * matrix.yx)
   root = Complex { re: 4.0 * across * (across - along), im: 0.0 }.sqrt()
   root.plus(Complex { re: along - 2.0 * across, im: 0.0 }).scaled(1.0 / (matrix.xx * matrix.xx))

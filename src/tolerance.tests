@@ -191,6 +191,26 @@ test "so does each slot of a line that comes round the far side of zero" {
   expect_line_in_slots(end, start)
 }
 
+// An outline's side can be a fifth of a compliance long, and may pass right through the meeting.
+test "a step's eigenvalues stay within the allowances, however sharply they turn" (seed: u32) {
+  var rng = random.new(u64(seed) + 1), worst = Worst {}
+  matrix = forces.force_matrix(samples.drawn_meeting(seed))
+  y = complex.unit(-pi * rng.float())
+  meeting = samples.meeting_ratio(matrix).times(y)
+  side = meeting.times(complex.unit(2.0 * pi * rng.float())).scaled(0.2)
+  from = meeting.minus(side.scaled(rng.float()))
+  worst.follow(matrix, [sample(matrix, from, y), sample(matrix, from.plus(side), y)])
+
+  for share in [0.0, 1e-5, 1e-4, 1e-3, 0.01, 0.1] {
+    (larger, smaller) = eigen.solve(matrix, meeting.toward(from, share), y)
+    for eigenvalue in [larger, smaller].filter(found => found.re > 0.0) {
+      near = [-drift, drift].map(waves => slot_of(eigenvalue.times(complex.unit(pi * waves))))
+      seen = max(worst.inverse_depths[near[0]], worst.inverse_depths[near[1]])
+      expect seen >= (1.0 - sag) * eigen.inverse_depth(eigenvalue)
+    }
+  }
+}
+
 test "any mode that a job may have is traced to the end" (mode: Mode, tolerance: Percent) {
   set_time_limit(120s)
   expect trace(forces.force_matrix(samples.aluminium()), [mode], tolerance).size < 3_000_000
