@@ -28,11 +28,12 @@ const rays = List.filled_by(slots, i => complex.unit(pi * (F64(i) / F64(slots) -
 const sag = 0.005
 const drift = 0.0005
 
-// How far an eigenvalue may stray from a straight step, as a share of its size.
-const widest_bend = 0.002
+// How far an eigenvalue may stray from a straight step, as a share of its size. At a corner it
+// strays three times as far, which still has to be less than `drift` times pi.
+const widest_bend = 0.0005
 
 // Where the eigenvalues meet, no step is small enough.
-const max_halvings = 6
+const max_halvings = 20
 
 data Band { from_hz: F64, to_hz: F64 }
 
@@ -143,8 +144,11 @@ fn first_to_chatter(start: Complex, end: Complex) -> Complex {
 
 type Slot = Int where 0 <= it < slots
 
+// An eigenvalue that drifts toward the real axis chatters sooner, by more than `sag` on a steep
+// flank.
 fn Worst.add(edit self, slot: Slot, eigenvalue: Complex) {
-  @inverse_depths[slot] = max(@inverse_depths[slot], eigen.inverse_depth(eigenvalue))
+  drifted = Complex { ..eigenvalue, re: eigenvalue.re + pi * drift * eigenvalue.im.abs() }
+  @inverse_depths[slot] = max(@inverse_depths[slot], eigen.inverse_depth(drifted))
 }
 
 // An eigenvalue that can't chatter has a phase outside 0 to 1, and gets the nearer end's slot.
