@@ -47,6 +47,16 @@ test "no side is longer than a fifth of its start's distance from zero" (seed: u
   }
 }
 
+// At the top of this range the two modes cancel, so a side ends all but at zero.
+test "an outline that ends at an antiresonance is finished" {
+  modes = [
+    Mode { direction: :x, frequency_hz: 10.0, damping_ratio: 1e-4, stiffness_n_per_um: 1e-4 },
+    Mode { direction: :x, frequency_hz: 1e6, damping_ratio: 1e-4, stiffness_n_per_um: 33_000.0 },
+  ]
+
+  expect around(modes, :x, 9.06, 181_650.0).size < 2000
+}
+
 test "a rigid direction's outline is the one point zero" {
   expect around(samples.benchmark().modes, :y, 900.0, 950.0) == [complex.zero]
 }
