@@ -57,6 +57,14 @@ test "an outline that ends at an antiresonance is finished" {
   expect around(modes, :x, 9.06, 181_650.0).size < 2000
 }
 
+test "a side is finished however close to zero it passes" (seed: u32) {
+  var rng = random.new(u64(seed)), points = List<Complex>()
+  from = Complex { re: samples.between(1e-20, 1e4, edit rng), im: 0.0 }
+  to = Complex { re: -samples.between(1e-20, 1e4, edit rng), im: each(-1e-12, -1e-24, 0.0) }
+  add_side(edit points, from, to)
+  expect points.size < 500 and points.last() == to
+}
+
 test "a rigid direction's outline is the one point zero" {
   expect around(samples.benchmark().modes, :y, 900.0, 950.0) == [complex.zero]
 }
