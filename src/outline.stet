@@ -105,7 +105,7 @@ fn add_side(edit points: List<Complex>, from: Complex, to: Complex) {
   while share < 1.0 {
     point = from.toward(to, share)
     points.push(point)
-    share += longest_side * point.magnitude() / length
+    share += max(longest_side * point.magnitude() / length, noise)
   }
 
   points.push(to)
