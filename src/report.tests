@@ -31,6 +31,16 @@ test "a pick's feed, removal, torque and power are those worked out by hand" {
   ]
 }
 
+fn listed_feed(feed_per_tooth_mm: F64, teeth: job.Teeth, rpm: units.Speed) -> Int? {
+  var sample = samples.benchmark()
+  sample.cutter.teeth = teeth
+  sample.cut.feed_per_tooth_mm = feed_per_tooth_mm
+  list_picks(sample, [Row { ..rows_of([1])[0], rpm }])[2].words().get(3)?.to_int()
+}
+
+// A pick may take all of the motor at 4.75 mm/min, and 5 would take 5% more.
+test "a slow feed isn't rounded up" { expect listed_feed(0.025, 2, 95) == 4 }
+
 test "the unknown speeds are counted, and listed as ranges" {
   expect list_unknown(rows_of([1, 1])).is_empty()
   expect list_unknown(rows_of([0]))
