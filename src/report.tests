@@ -41,6 +41,17 @@ fn listed_feed(feed_per_tooth_mm: F64, teeth: job.Teeth, rpm: units.Speed) -> In
 // A pick may take all of the motor at 4.75 mm/min, and 5 would take 5% more.
 test "a slow feed isn't rounded up" { expect listed_feed(0.025, 2, 95) == 4 }
 
+type Micrometres = Int where 1 <= it <= 100_000
+
+test "the listed feed is the most whole mm/min that doesn't thicken the chip" (
+  per_tooth: Micrometres,
+  teeth: job.Teeth,
+  speed: units.Speed,
+) {
+  rpm = each(speed, speed.round_up(1000))  // At a round speed, the feed is exactly whole.
+  expect listed_feed(F64(per_tooth) / 1000.0, teeth, rpm) == per_tooth * teeth * rpm / 1000
+}
+
 test "the unknown speeds are counted, and listed as ranges" {
   expect list_unknown(rows_of([1, 1])).is_empty()
   expect list_unknown(rows_of([0]))
