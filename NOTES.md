@@ -29,6 +29,7 @@
   known speed between them is more than a tenth below both. Of equal rates, the slower speed wins.
 - The margin comes off the lobes only, so a cut may take all of the motor's torque or power.
 - Depths are rounded down to a micrometre. A speed whose depth rounds to zero isn't picked.
+- A pick's feed is rounded down to a whole mm/min.
 - The boundary errs low, by up to about 0.6%. Above a metre it may err lower, and a speed with no
   lobe under a kilometre is unknown.
 - Where a lobe turns back, the boundary jumps. The low side of the jump may reach a few rpm too far.

@@ -38,8 +38,8 @@ Depths stay 20% below the lobes, with each frequency off by up to 2%
    speed  depth    feed  removal  torque  power  limited by
      rpm     mm  mm/min  cm³/min      Nm     kW
 1  18167  7.654    8175    500.6    4.73   9.00  motor
-2   9111  8.355    4100    274.0    5.16   4.93  chatter
-3   6104  5.817    2747    127.8    3.60   2.30  chatter
+2   9111  8.355    4099    274.0    5.16   4.93  chatter
+3   6104  5.817    2746    127.8    3.60   2.30  chatter
 ```
 
 To choose the allowances, and save every speed as CSV and the map as a picture:

@@ -52,7 +52,7 @@ pub fn list_picks(job: Job, picks: [Row]) -> List<Text> {
       "{i + 1}",
       "{pick.rpm}",
       "{known.depth}",
-      feed.to_fixed(0),
+      round_down(feed).to_fixed(0),  // Any faster could overload the motor.
       removal.to_fixed(1),
       torque.to_fixed(2),
       power.to_fixed(2),
@@ -63,6 +63,9 @@ pub fn list_picks(job: Job, picks: [Row]) -> List<Text> {
   aligned = unicode.format_table(table, [:right, :right, :right, :right, :right, :right, :right])
   aligned.lines().map(line => copy line)
 }
+
+// A product that ought to be whole can come out a few bits short, as 0.15 × 3 × 24000 does.
+fn round_down(product: F64) -> F64 { (product * (1.0 + 4.0 * F64.epsilon())).floor() }
 
 // Returns no lines if every speed is known.
 pub fn list_unknown(rows: [Row]) -> List<Text> {

@@ -26,7 +26,7 @@ expect_text map.svg '1: 18167 rpm, 7.654 mm'
 expect_text out '16 mm cutter, 3 teeth'
 expect_text out '░░████1████░░'
 expect_text out '1  18167  7.654    8175    500.6    4.73   9.00  motor'
-expect_text out '2   9111  8.355    4100    274.0    5.16   4.93  chatter'
+expect_text out '2   9111  8.355    4099    274.0    5.16   4.93  chatter'
 
 # A link to the job is the job.
 cp "$examples/aluminium.json" job.json
