@@ -190,6 +190,14 @@ test "the picture never replaces the CSV" with scenarios {
   })
 }
 
+test "a picture isn't lost to a command that names it twice, and is refused" with scenarios {
+  with_tool(() => {
+    write_file("map.svg", "<svg/>")
+    expect run_command("job.json --tolerance 0 --csv map.svg --svg map.svg").exit_code == 2
+    expect read_file("map.svg") == "<svg/>"
+  })
+}
+
 test "an output that can't be saved exits with 3" with scenarios {
   with_tool(() => {
     expect run_command("job.json {each("--csv", "--svg")} nowhere/map").exit_code == 3
