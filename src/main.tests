@@ -198,6 +198,24 @@ test "a picture isn't lost to a command that names it twice, and is refused" wit
   })
 }
 
+test "outputs are refused just if they clash, and then no file that was there changes"
+    with scenarios {
+  set_time_limit(120s)
+  names = ["job.json", "old", "other", "new"]
+  (csv, svg) = (each(names), each(names))
+  with_tool(() => {
+    write_file("old", "kept")
+    write_file("other", "kept too")
+    before = names[..3].map(name => read_file(name))
+    exit_code = run_command("job.json --tolerance 0 --csv {csv} --svg ./{svg}").exit_code
+    if csv == svg or [csv, svg].has("job.json") {
+      expect exit_code == 2 and names[..3].map(name => read_file(name)) == before
+    } else {
+      expect exit_code == 0
+    }
+  })
+}
+
 test "an output that can't be saved exits with 3" with scenarios {
   with_tool(() => {
     expect run_command("job.json {each("--csv", "--svg")} nowhere/map").exit_code == 3
