@@ -90,13 +90,14 @@ fn run(options: Options) {
   entered = read_job(options.job)
   refuse_overwriting(options.csv, options.job, "the job")
   refuse_overwriting(options.svg, options.job, "the job")
+  refuse_overwriting(options.svg, options.csv, "the CSV")
 
   rows = advice.rows(entered, advice.solve(entered, options.tolerance), options.margin)
   picked = picks.best(rows, options.top)
   heading =
     report.describe_job(entered) + [report.describe_allowances(options.margin, options.tolerance)]
 
-  // Two new names can't be compared until one of the files is there.
+  // Two new names can't be compared until one of the files is there, so they're checked again.
   if options.csv is some(file) { save(file, sheet.text(rows)) }
   refuse_overwriting(options.svg, options.csv, "the CSV")
   if options.svg is some(file) { save(file, picture.svg(heading, rows, picked)) }
