@@ -38,6 +38,14 @@ pub fn columns(rows: [Row], width: Int) -> List<Column> {
     }
   }
 
+  // With fewer speeds than columns, most columns have none that ends in them. Each still answers
+  // for the speed that it starts in.
+  claim every i, column in result {
+    every j, row in rows {
+      if j * width <= i * rows.size < (j + 1) * width { promises_no_more(column, row) }
+    }
+  }
+
   List.filled_by(width, i => {
     first = i * rows.size / width
     worst_of(rows[first..max(first + 1, (i + 1) * rows.size / width)])
