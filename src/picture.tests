@@ -53,6 +53,27 @@ fn heights_of(drawn: Str, colour: Str) -> List<Int?> {
 
 fn number(text: Str) -> Int { text.to_int() else panic("a coordinate is whole") }
 
+fn attribute(element: Str, name: Str) -> Int? {
+  element.cut_text(" {name}=\"").1?.cut('"').0.to_int()
+}
+
+test "each line of text starts on the page, and clear of the others" {
+  rows = rows_of(List.filled(20, 1))
+  drawn = svg(List<Text>.filled(each(2..=4), "A job"), rows, rows[..each(0, 1, 5, 6, 11)])
+  page_height = attribute(drawn, "height") else panic("the page has a height")
+  top = drawn.cut_text("translate(75 ").1?.cut(')').0.to_int() else panic("the plot has an origin")
+
+  starts = drawn.split('<').filter(element => element.starts_with("text ")).map(element => {
+    y = attribute(element, "y") else panic("a text has a baseline")
+    (attribute(element, "x") else 0, top + y)
+  })
+
+  for (x, y) in starts {
+    expect -8 <= x < width and 13 <= y <= page_height - 4
+    expect starts.count(other => (other.0 - x).abs() < 40 and (other.1 - y).abs() < 13) == 1
+  }
+}
+
 // Each pixel has two speeds here.
 test "an area is as high as the worse of its speeds, and is left off if one is unknown" (
   seed: u32,
