@@ -50,7 +50,8 @@ $ tmp/main examples/aluminium.json --margin 10 --tolerance 1.5 --csv map.csv --s
 
 `--margin` is how far to stay below the lobes (20% by default), and `--tolerance` is how far each
 natural frequency may be off (2%). In the CSV, `tolerant_limit_mm` is the lowest that those errors
-could bring the boundary. The exit code is 2 for bad input, and 3 if a file can't be saved.
+could bring the boundary. The exit code is 2 for bad input, 3 if a file can't be saved, and 101 if
+the report can't be printed.
 
 ## The job
 
@@ -75,7 +76,7 @@ Proved, given the computed lobes, the speeds that each passes over, and the cut'
 
 - A recommended depth lies below every lobe by the margin, including the lobes computed for
   frequency errors. It's within the torque curve, the rated power and the flutes, and a micrometre
-  more wouldn't be.
+  more would pass one of those limits.
 - The motor limit is the deepest cut that the torque curve and the rated power allow, however many
   points the curve has. The chatter limit is the lowest lobe, and the tolerant limit is the lowest
   once those for frequency errors are added.
@@ -94,13 +95,15 @@ Proved, on the way from the options to the outputs:
 - A column of a drawing promises no more than any speed that falls in it, and is unknown if one of
   them is.
 
-The proofs stop there, and say nothing of a run that panics. The rest is only tested:
+The proofs stop there, and say nothing of a run that panics or never ends. The rest is only tested:
 
 - The lobes themselves and the speeds that they pass over, against textbook values, the Nyquist
-  criterion and a cut simulated in time.
+  criterion and a cut simulated in time, and against points of the lobes between the traced ones.
+  The drawn jobs include ones whose two eigenvalues nearly meet, where lobes turn most sharply.
 - That the lobes for frequency errors cover every mix of errors, against the Nyquist criterion with
-  drawn errors. The drawn jobs have damping from 0.01% to 30%, and tolerances up to 10%. The lobes
-  are followed in short steps with a small allowance, and no proof says that it's always enough.
+  drawn errors, and band by band against the lobes that those errors give. The drawn jobs have
+  damping from 0.01% to 30%, and tolerances up to 10%. The lobes are followed in short steps with a
+  small allowance, and no proof says that it's always enough.
 - The cut's forces and torque, against sums over the teeth.
 - Which hills are picked after the first, against a plain search.
 - Reading the job and the options, the table, the list of unknown speeds, the CSV's heading and
