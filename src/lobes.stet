@@ -1,7 +1,6 @@
 // Follows both eigenvalues through the chatter frequencies, and cuts their curves into short
 // pieces. A piece stands for the same stretch of every lobe, since lobes differ only in how many
 // whole waves lie between two teeth.
-import arrays
 import ./complex { Complex }
 import ./eigen
 import ./forces { ForceMatrix }
@@ -113,7 +112,10 @@ fn Tracer.add_between(edit self, from: Sample, to: Sample, halvings_left: Int) {
 fn curves_through(from: Sample, middle: Sample, to: Sample) -> [Curve; 2] {
   back = eigen.pair_up(middle.eigenvalues, from.eigenvalues)
   ahead = eigen.pair_up(middle.eigenvalues, to.eigenvalues)
-  arrays.map([0, 1], i => Curve { start: back[i].1, middle: back[i].0, end: ahead[i].1 })
+  [
+    Curve { start: back[0].1, middle: middle.eigenvalues.0, end: ahead[0].1 },
+    Curve { start: back[1].1, middle: middle.eigenvalues.1, end: ahead[1].1 },
+  ]
 }
 
 fn Curve.is_too_long(self) -> Bool {
