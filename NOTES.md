@@ -1,23 +1,7 @@
 # Notes
 
 ## Open questions about the spec
-- **When has the sweep covered a speed?** A narrow sweep can find a high lobe at a speed and miss a
-  lower one. So a speed counts as covered only if its lowest lobe comes from inside the sweep. The
-  command also solves outside the sweep to find that out. Where a lobe from inside and one from
-  outside are within about 0.6% of each other, either may count as the lowest.
-- **How do frequency errors combine?** Each mode is taken to have an error of its own, up to the
-  tolerance, with its stiffness and damping unchanged. Where two modes lie close together, that
-  costs much more depth than one shared error would: over 40% at some speeds of the example.
-  If a frequency is 2% low because the tool is 4% less stiff, only the margin covers that 4%.
-- **What torque is there between two points of the curve?** A straight line overstates a motor's
-  constant-power range, often by half. The command draws one straight line in torque and one in
-  power, and takes the lower. That understates a torque that really falls in a straight line, most
-  of all from 0 rpm: with 11 Nm at 0 rpm and 3.2 Nm at 24,000, every speed gets 3.2 Nm.
-- **Is the motor's limit on the mean torque or on the peak?** The mean over a revolution, measured
-  at the tool. A builder who wants a reserve, or has drive losses, enters a lower curve. The example's
-  peak is 1.9 times its mean.
-- **Should a very narrow cut get a warning?** The spec asks for the averaged model, which leaves out
-  some of such a cut's lobes. README.md says so, but the report and the picture don't.
+None.
 
 ## Rules that must always hold
 1. A recommended depth lies below every computed lobe by the margin that I chose.
@@ -29,8 +13,19 @@
 6. The boundary is the real one: in the averaged model, a cut under it is steady and a cut just over
    it chatters.
 7. No speed removes more metal than the first one on the list.
+8. The report and the picture both carry the warning just when the cut is interrupted.
 
 ## Other rules that a user would notice
+- A cut is interrupted when a tooth's arc, arccos(1 − 2 × width ÷ diameter), is less than the angle
+  from one tooth to the next. Where the two are exactly equal, it isn't. The warning comes just after
+  "Depths stay …", even with nothing to recommend, and changes no limit, depth, pick or exit code.
+- A speed is covered only if its lowest lobe comes from inside the sweep. Where a lobe from inside
+  and one from outside are within about 0.6% of each other, either may count as the lowest.
+- Each mode has its own frequency error, up to the tolerance, with its stiffness and damping
+  unchanged.
+- Between two points of the torque curve, the lower of the torque line and the power line holds,
+  even from 0 rpm.
+- The motor's limit is on the mean torque over a revolution, measured at the tool.
 - The picks are the tops of the hills in removal rate. Two hills count as one unless the rate at a
   known speed between them is more than a tenth below both. Of equal rates, the slower speed wins.
 - The margin comes off the lobes only, so a cut may take all of the motor's torque or power.
