@@ -17,6 +17,24 @@ fn engagement(job: Job) -> Engagement {
   }
 }
 
+// Whether there are moments with no tooth cutting. The arc is less than the angle between teeth
+// just when width ÷ diameter is less than sin²(π ÷ teeth).
+pub fn is_interrupted(job: Job) -> Bool {
+  (width, diameter) = (job.cut.width_mm.units, job.cutter.diameter_mm.units)
+  match job.cutter.teeth {
+    1 => true
+
+    // Only these can tie, so they're compared exactly.
+    2 => width < diameter
+    3 => 4 * width < 3 * diameter
+    4 => 2 * width < diameter
+    6 => 4 * width < diameter
+
+    // No job's ratio is within rounding error of the rest, though its arccosine can be.
+    else => F64(width) / F64(diameter) < (pi / F64(job.cutter.teeth)).sin().powi(2)
+  }
+}
+
 // The mean force on the tool, in N for each mm of depth and each mm that the tool has moved since
 // the last tooth passed. `xy` is the force along x from a movement along y.
 pub data ForceMatrix { xx: F64, xy: F64, yx: F64, yy: F64 }

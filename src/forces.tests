@@ -106,3 +106,52 @@ test "any job has a load" (
   cut = job.Cut { milling: :up, width_mm: each(0.001, cutter.diameter_mm), feed_per_tooth_mm }
   expect load(Job { ..samples.aluminium(), cutter, material, cut }) >= 1
 }
+
+fn cut_of(teeth: job.Teeth, width_mm: job.Length, diameter_mm: job.Length) -> Job {
+  sample = samples.aluminium()
+  Job {
+    ..sample,
+    cutter: job.Cutter { ..sample.cutter, diameter_mm, teeth },
+    cut: job.Cut { ..sample.cut, width_mm },
+  }
+}
+
+test "a cut is interrupted just if its teeth together cut for less than a revolution" {
+  var sample = cut_of(1, each(0.002, 0.1, 1.6, 3.9, 4.1, 7.9, 8.1, 11.9, 12.1, 15.9, 16), 16)
+  sample.cut.milling = each(Milling.all)
+  cutting_steps = cutting_tips(sample).size
+  for teeth in 1..=100 {
+    sample.cutter.teeth = teeth
+    expect is_interrupted(sample) == (teeth * cutting_steps < steps)
+  }
+}
+
+type QuarterDiameter = Int where 2 <= it <= 2_500_000  // In micrometres.
+
+test "a tie isn't interrupted at any diameter, and a micrometre less is" (
+  quarter: QuarterDiameter,
+) {
+  diameter = units.Thousandths.units(4 * quarter)
+  for (teeth, quarters) in [(2, 4), (3, 3), (4, 2), (6, 1)] {
+    width = units.Thousandths.units(quarters * quarter)
+    expect not is_interrupted(cut_of(teeth, width, diameter))
+    expect is_interrupted(cut_of(teeth, width - 0.001, diameter))
+    expect is_interrupted(cut_of(teeth, width - 0.001, diameter - 0.001)) == (teeth != 2)
+  }
+}
+
+test "a full slot is interrupted only with one tooth" (cutter: job.Cutter) {
+  teeth = each(1, 2, cutter.teeth)
+  expect is_interrupted(cut_of(teeth, cutter.diameter_mm, cutter.diameter_mm)) == (teeth == 1)
+}
+
+// These come from the continued fractions of sin²(π ÷ teeth), worked to 70 digits. The first misses
+// a tie by one part in 10¹⁴, and no job misses by less.
+test "cuts that very nearly tie fall on the right side" {
+  expect is_interrupted(cut_of(5, 1970.299, 5702.887))
+  expect is_interrupted(cut_of(8, 1372.105, 9369.319))
+  expect is_interrupted(cut_of(12, 526.89, 7865.521))
+  expect is_interrupted(cut_of(821, 0.144, 9834.475))
+  expect not is_interrupted(cut_of(14, 454.159, 9172.045))
+  expect not is_interrupted(cut_of(5, 2900.548, 8395.425))
+}
