@@ -9,6 +9,7 @@ $ tmp/main examples/aluminium.json --top 3
 HSK-A63 24k spindle, 16 mm end mill, Al 7075
 16 mm cutter, 3 teeth, down milling 8 mm wide, 0.15 mm per tooth
 Depths stay 20% below the lobes, with each frequency off by up to 2%
+The cut is interrupted, so lobes may be missing: confirm with a test cut
 
      mm
      20 ┤                                                  ░
@@ -67,8 +68,19 @@ Start from [examples/aluminium.json](examples/aluminium.json).
 | `spindle` | `min_rpm`, `max_rpm`, a `torque_curve` of `rpm` and `torque_nm` that spans them, and optionally `max_power_kw`. |
 | `sweep` | Optional. `from_hz` and `to_hz` bound the chatter frequencies at which the modes are trusted. Without it, all are swept. |
 
-The averaged model leaves out the extra lobes of very narrow cuts, and the damping from rubbing at
-low speeds. Confirm such settings with a test cut.
+## Interrupted cuts
+
+The averaged model leaves out the extra lobes that come from the force changing as each tooth
+passes. They matter most in an interrupted cut, which has moments with no tooth cutting. The report
+and the picture then warn of it, as they do for the example. The warning changes no depth or pick.
+
+A cut is interrupted when the arc through which a tooth cuts, arccos(1 − 2 × width ÷ diameter), is
+less than the angle from one tooth to the next. That's every cut with 1 tooth, and any that's
+narrower than the diameter with 2 teeth, three quarters of it with 3, half with 4 or a quarter with 6.
+
+**The absence of the warning is no promise about the lobes that the model leaves out.** A cut that
+isn't interrupted can have them too, though less often. The model also leaves out the damping from
+rubbing at low speeds, so confirm those settings with a test cut as well.
 
 ## What's proved, and what's tested
 
@@ -90,7 +102,9 @@ Proved, on the way from the options to the outputs:
 
 - The lobes are traced for the job that was read and the whole `--tolerance`, and none is dropped.
   The map uses the `--margin` that was given, and each output is handed that map or its picks.
-- The numbers in a speed's CSV cells read back as its own. It's marked `unknown` just when it is,
+- The report and the picture are handed the same heading, for the job that was read. The warning
+  follows "Depths stay …" in it just when the cut was found to be interrupted.
+ CSV cells read back as its own. It's marked `unknown` just when it is,
   and then has no chatter limits and no recommended depth.
 - A column of a drawing promises no more than any speed that falls in it, and is unknown if one of
   them is.
@@ -105,6 +119,8 @@ The proofs stop there, and say nothing of a run that panics or never ends. The r
   damping from 0.01% to 30%, and tolerances up to 10%. The lobes are followed in short steps with a
   small allowance, and no proof says that it's always enough.
 - The cut's forces and torque, against sums over the teeth.
+- Whether a cut is interrupted, against a tooth stepped round a revolution, at the exact ties for
+  drawn diameters, and at the nearest misses that a job can have.
 - Which hills are picked after the first, against a plain search.
 - Reading the job and the options, the table, the list of unknown speeds, the CSV's heading and
   lines, where the drawings put each column, and that no output overwrites the job.

@@ -87,6 +87,16 @@ fn run(options: Options) {
     last picks.best(all, _) returned best and rows == all and shown == best
   }
 
+  // The report and the picture are both given that job's heading, with any warning in it.
+  claim before report.heading(described, _, _) {
+    last read_job(_) returned read and identical(described, read)
+  }
+
+  claim before picture.svg(shown, _, _) { last report.heading returned lines and shown == lines }
+  claim before print_paragraphs(shown) {
+    last report.heading returned lines and shown.size > 0 and shown[0] == lines
+  }
+
   entered = read_job(options.job)
   refuse_overwriting(options.csv, options.job, "the job")
   refuse_overwriting(options.svg, options.job, "the job")
@@ -94,8 +104,7 @@ fn run(options: Options) {
 
   rows = advice.rows(entered, advice.solve(entered, options.tolerance), options.margin)
   picked = picks.best(rows, options.top)
-  heading =
-    report.describe_job(entered) + [report.describe_allowances(options.margin, options.tolerance)]
+  heading = report.heading(entered, options.margin, options.tolerance)
 
   // Two new names can't be compared until one of the files is there, so they're checked again.
   if options.csv is some(file) { save(file, sheet.text(rows)) }

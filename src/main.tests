@@ -6,6 +6,8 @@ import server/scenarios { CommandResult, read_file, run_command, write_file }
 import ./nyquist
 import ./samples
 
+const warning = "The cut is interrupted, so lobes may be missing: confirm with a test cut"
+
 // The example has a narrower range of speeds here, to keep the tests quick.
 fn with_tool(scene: fn()) {
   source = samples.aluminium_json.replace(`"min_rpm": 3000`, `"min_rpm": 23000`)
@@ -55,6 +57,24 @@ test "a direction with no mode is pointed out" with scenarios {
   })
 }
 
+test "the report and the picture warn of just an interrupted cut, even with nothing to recommend"
+    with scenarios {
+  (width_mm, warnings) = each(("11.999", 1), ("12", 0))
+  (to_hz, has_picks) = each((9000, true), (2, false))
+  with_tool(() => {
+    source = (read_file("job.json") else panic("it's given"))
+      .replace(`"width_mm": 8`, `"width_mm": ` + width_mm)
+      .replace(`"cut":`, `"sweep": {"from_hz": 1, "to_hz": ` + "{to_hz}" + `}, "cut":`)
+    write_file("job.json", source)
+    CommandResult { exit_code, stdout, .. } = run_command("job.json --tolerance 0 --svg map.svg")
+
+    expect exit_code == 0 and stdout.contains("limited by") == has_picks
+    expect stdout.count(warning) == warnings
+    expect stdout.count("off by up to 0%\n{warning}\n\n") == warnings
+    expect read_file("map.svg")?.count(">{warning}</text>") == warnings
+  })
+}
+
 test "a job that's missing or wrong exits with 2" with scenarios {
   with_tool(() => {
     expect run_command("x")
@@ -95,7 +115,7 @@ test "the heading and every output follow the options" with scenarios {
     expect picked.size == 3 and rows.any(row => row.advice is none)
 
     heading = report.describe_job(entered)
-      + ["Depths stay 12.5% below the lobes, with each frequency off by up to 3.25%"]
+      + ["Depths stay 12.5% below the lobes, with each frequency off by up to 3.25%", warning]
     expect read_file("a") == sheet.text(rows)
     expect read_file("b") == picture.svg(heading, rows, picked[..2])
     expect printed == """

@@ -8,6 +8,22 @@ import ./job { Direction, Job }
 import ./units { Percent }
 
 const most_ranges_listed = 4
+const warning = "The cut is interrupted, so lobes may be missing: confirm with a test cut"
+
+// The lines above the map, in both the report and the picture.
+pub fn heading(job: Job, margin: Percent, tolerance: Percent) -> List<Text> {
+  // The allowances come last, unless the cut is interrupted. Then the warning follows them.
+  claim if forces.is_interrupted(job) {
+    result.last_items(2) == [describe_allowances(margin, tolerance), warning]
+  } else {
+    result.last_items(1) == [describe_allowances(margin, tolerance)]
+  }
+
+  var lines = describe_job(job)
+  lines.push(describe_allowances(margin, tolerance))
+  if forces.is_interrupted(job) { lines.push(warning) }
+  lines
+}
 
 pub fn describe_job(job: Job) -> List<Text> {
   var lines = List<Text>()
