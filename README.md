@@ -68,6 +68,12 @@ Start from [examples/aluminium.json](examples/aluminium.json).
 | `spindle` | `min_rpm`, `max_rpm`, a `torque_curve` of `rpm` and `torque_nm` that spans them, and optionally `max_power_kw`. |
 | `sweep` | Optional. `from_hz` and `to_hz` bound the chatter frequencies at which the modes are trusted. Without it, all are swept. |
 
+**Enter the point where the torque starts to fall** in `torque_curve`. Between two points, the command
+draws one straight line in torque and one in power, and takes the lower. The power at 0 rpm is zero,
+so no speed up to the next point gets more torque than that point has. Without its point at 8,000
+rpm, the example would get 4.4 Nm all the way to 20,000 rpm. Up to 8,000 rpm the motor has 11 Nm, so
+that loses 60% of the depth that it could drive there.
+
 ## Interrupted cuts
 
 The averaged model leaves out the extra lobes that come from the force changing as each tooth

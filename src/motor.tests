@@ -21,6 +21,12 @@ test "between two points of equal power, the power is constant" {
   expect deepest_cut(unrated(), 16_000, unit_load) == 5.5
 }
 
+test "without the point where the torque starts to fall, the next point's torque holds from 0 rpm" {
+  var spindle = unrated()
+  spindle.torque_curve = spindle.torque_curve.filter(point => point.rpm != 8000)
+  expect deepest_cut(spindle, each(3000, 8000, 19_999), unit_load) == 4.4
+}
+
 test "a rising torque follows a straight line" {
   torque_curve = [TorquePoint { rpm: 0, torque_nm: 0 }, TorquePoint { rpm: 1000, torque_nm: 10 }]
   spindle = Spindle { min_rpm: 1, max_rpm: 1000, torque_curve }
