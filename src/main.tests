@@ -75,6 +75,20 @@ test "the report and the picture warn of just an interrupted cut, even with noth
   })
 }
 
+test "a long name takes two lines in the picture, and one in the terminal" with scenarios {
+  first = "Five-axis machining centre, HSK-A63 24,000 rpm electrospindle, 16 mm three-flute carbide"
+  second = "end mill in a shrink-fit holder with 65 mm overhang, aluminium 7075-T6, roughing"
+  with_tool(() => {
+    entered = job.parse(read_file("job.json") else panic("it's given"))
+    write_file("job.json", json.encode(job.Job { ..entered, name: "{first} {second}" }))
+    printed = run_command("job.json --tolerance 0 --svg map.svg").stdout
+    expect printed.starts_with("{first} {second}\n")
+
+    drawn = read_file("map.svg") else panic("it was saved")
+    expect drawn.cut_text(">{first}</text>").1?.contains(">{second}</text>") == true
+  })
+}
+
 test "a job that's missing or wrong exits with 2" with scenarios {
   with_tool(() => {
     expect run_command("x")
