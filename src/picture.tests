@@ -1,3 +1,5 @@
+import html
+import random
 import ./samples { rows_of }
 
 test "each part is drawn where its numbers put it" {
@@ -59,7 +61,9 @@ fn attribute(element: Str, name: Str) -> Int? {
 
 test "each line of text starts on the page, and clear of the others" {
   rows = rows_of(List.filled(20, 1))
-  drawn = svg(List<Text>.filled(each(2..=4), "A job"), rows, rows[..each(0, 1, 5, 6, 11)])
+  var heading = List<Text>.filled(each(2..=5), "A job")
+  heading[0] += " with a long name".repeat(each(0, 10, 100))
+  drawn = svg(heading, rows, rows[..each(0, 1, 5, 6, 11)])
   page_height = attribute(drawn, "height") else panic("the page has a height")
   top = drawn.cut_text("translate(75 ").1?.cut(')').0.to_int() else panic("the plot has an origin")
 
@@ -71,6 +75,91 @@ test "each line of text starts on the page, and clear of the others" {
   for (x, y) in starts {
     expect -8 <= x < width and 13 <= y <= page_height - 4
     expect starts.count(other => (other.0 - x).abs() < 40 and (other.1 - y).abs() < 13) == 1
+  }
+}
+
+data Title { text: Text, is_bold: Bool, size: Int }
+
+// Reads back the lines above the plot, from the top down.
+fn titles_of(heading: [Text]) -> List<Title> {
+  drawn = svg(heading, rows_of([1]), [])
+  page_size = attribute(drawn, "font-size") else panic("the page has a font")
+  drawn.split('<')
+    .filter(
+      element => element.starts_with("text ") and attribute(element, "y") is some(y) and y < 0
+    )
+    .sorted_by(element => attribute(element, "y") else panic("a text has a baseline"))
+    .map(element => Title {
+      text: html.unescape(element.cut('>').1 else panic("a tag ends")),
+      is_bold: attribute(element, "font-weight") == 700,
+      size: attribute(element, "font-size") else page_size,
+    })
+}
+
+const letters: List<Char> = List.filled_by(94, i => Char(u8(33 + i))) + "àØ×铝合金".char_list()
+
+// Most of the words are short, and the rest about fill one line or two.
+fn drawn_name(seed: u32) -> Text {
+  var rng = random.new(u64(seed)), words = List<Text>()
+  alphabet = List.filled_by(1 + rng.below(12), _ => letters[rng.below(letters.size)])
+  for _ in 0..=rng.below(60) {
+    length = if rng.below(10) == 0 {
+      90 * (1 + rng.below(2)) + rng.below(5) - 2
+    } else {
+      1 + rng.below(12)
+    }
+
+    words.push(Text.from_chars(List.filled_by(length, _ => alphabet[rng.below(alphabet.size)])))
+  }
+
+  words.join(" ")
+}
+
+test "the whole name is shown in order, in lines as full as 90 characters allow" (seed: u32) {
+  name = drawn_name(seed)
+  var lines = titles_of([name, "A cutter"])
+  expect lines.pop() == Title { text: "A cutter", is_bold: false, size: 13 }
+
+  var rest: Str = name
+  for line in lines {
+    length = line.text.char_count()
+    expect 1 <= length <= 90
+    expect line.is_bold and rest.starts_with(line.text)
+
+    rest = rest[line.text.size..]
+    if rest.strip_prefix(" ") is some(next) {
+      expect length + 1 + next.cut(' ').0.char_count() > 90
+      rest = next
+    } else if not rest.is_empty() {
+      expect length == 90 and not line.text.has(' ')
+    }
+  }
+
+  expect rest.is_empty()
+}
+
+// In hundredths of the font's size, from ' ' to '~'. They're those of DejaVu Sans Bold, which is
+// among the widest fonts that a viewer may choose.
+const ascii_widths: List<Int> = [
+  35, 46, 53, 84, 70, 101, 88, 31, 46, 46, 53, 84, 38, 42, 38, 37, 70, 70, 70, 70, 70, 70, 70, 70,
+  70, 70, 40, 40, 84, 84, 84, 59, 100, 78, 77, 74, 84, 69, 69, 83, 84, 38, 38, 78, 64, 100, 84, 86,
+  74, 86, 78, 73, 69, 82, 78, 111, 78, 73, 73, 46, 37, 46, 84, 50, 50, 68, 72, 60, 72, 68, 44, 72,
+  72, 35, 35, 67, 35, 105, 72, 69, 72, 72, 50, 60, 48, 72, 66, 93, 65, 66, 59, 72, 37, 72, 84,
+]
+
+// Any other character is taken to be square, as a Chinese one is.
+fn ends_on_page(line: Title) -> Bool {
+  hundredths = line.text.char_list().sum(c => ascii_widths.get(Int(c) - 32) else 100)
+  75 + (hundredths * line.size).ceil_div(100) <= 1010
+}
+
+test "each line of a name ends on the page" (seed: u32) {
+  for line in titles_of([drawn_name(seed)]) { expect ends_on_page(line) and 9 <= line.size <= 13 }
+}
+
+test "a full line of any one character ends on the page" {
+  for c in letters {
+    expect titles_of(["{c}".repeat(90)]) is [line] and ends_on_page(line)
   }
 }
 
