@@ -14,6 +14,7 @@ None.
    it chatters.
 7. No speed removes more metal than the first one on the list.
 8. The report and the picture both carry the warning just when the cut is interrupted.
+9. The picture shows the whole name, in order, in lines of at most 90 characters that overlap nothing.
 
 ## Other rules that a user would notice
 - A cut is interrupted when a tooth's arc, arccos(1 − 2 × width ÷ diameter), is less than the angle
@@ -40,7 +41,12 @@ None.
 - A direction with no mode is taken as rigid, and the report says so.
 - A column of a drawing shows the worst of its speeds, and is unknown if any of them is. So a pick
   can stand above its column, or in an unknown one. The depth axis may cut off the lobes' tips.
-- The picture doesn't wrap a job's name, so a very long one runs off its edge.
+- The picture breaks a name, like any line of its heading, at spaces into lines that are each as full
+  as they can be, and grows taller to hold them. A word of over 90 characters starts a line of its
+  own, and is broken at 90. Characters are Unicode code points. A run of spaces counts as one, and
+  those at the ends are dropped. The terminal prints the name on one line.
+- A line of characters so wide that it might run off the picture, such as capitals or Chinese, is set
+  in smaller type.
 - The report names the first four ranges of unknown speeds, and the CSV has them all.
 - A job with nothing to recommend says so, and exits with 0.
 - An unknown field in a job is refused. Lengths, torques and powers have at most three decimals, and

@@ -60,7 +60,7 @@ Start from [examples/aluminium.json](examples/aluminium.json).
 
 | Field | What it holds |
 |-|-|
-| `name` | Optional. |
+| `name` | Optional. The picture breaks it into lines of at most 90 characters. |
 | `cutter` | `diameter_mm`, `teeth` (evenly spaced) and `flute_length_mm`. |
 | `modes` | For each, its `direction` (`x` along the feed, or `y`), `frequency_hz`, `damping_ratio` (0.03 for 3%) and `stiffness_n_per_um`. |
 | `material` | The cutting coefficients `tangential_n_per_mm2` and `radial_n_per_mm2`, and optionally the tangential `edge_n_per_mm`. |
@@ -130,6 +130,8 @@ The proofs stop there, and say nothing of a run that panics or never ends. The r
 - Which hills are picked after the first, against a plain search.
 - Reading the job and the options, the table, the list of unknown speeds, the CSV's heading and
   lines, where the drawings put each column, and that no output overwrites the job.
+- That the picture shows the warning and the whole name, on drawn names. A line's width is checked
+  against DejaVu Sans Bold, a wide font, with any character outside ASCII taken as square.
 - The whole command, on drawn machines: the saved settings are tried for chatter, torque and power.
 
 The job's ranges are checked as it's read.

@@ -1,5 +1,6 @@
 // Draws the map as an SVG picture, to hand to a customer.
 import markup { Html }
+import unicode/wrapping
 import ./advice { Row }
 import ./plot { Column, DepthAxis }
 import ./units { Thousandths }
@@ -7,6 +8,11 @@ import ./units { Thousandths }
 // The plot's size in pixels. Its top left corner is the origin, and the text lies around it.
 const width = 900
 const height = 400
+const left_margin = 75
+const right_margin = 35
+
+const font_size = 13
+const chars_per_line = 90
 
 // The legend and the list of picks share a grid under the plot.
 const keys_per_line = 5
@@ -24,14 +30,16 @@ pub fn svg(heading: [Text], rows: [Row], picks: [Row]) -> Text {
 
   axis = plot.depth_axis(rows)
   columns = plot.columns(rows, width)
-  top = 30 + 20 * heading.size
+  title_lines = titles(heading)
+  top = 30 + 20 * title_lines.size
   bottom = 95 + 20 * picks.size.ceil_div(keys_per_line)
+  page_width = left_margin + width + right_margin
   page: Html = """
-    <svg xmlns="http://www.w3.org/2000/svg" width="{width + 110}" height="{top + height + bottom}"
-      font-family="sans-serif" font-size="13">
+    <svg xmlns="http://www.w3.org/2000/svg" width="{page_width}" height="{top + height + bottom}"
+      font-family="sans-serif" font-size="{font_size}">
     <rect width="100%" height="100%" fill="white"/>
-    <g transform="translate(75 {top})" fill="{ink}">
-    {titles(heading)}
+    <g transform="translate({left_margin} {top})" fill="{ink}">
+    {title_lines}
     {regions(columns, axis)}
     {grid(rows, axis)}
     {curve(0, columns.map(column => column.motor_limit), axis, orange)}
@@ -48,13 +56,48 @@ fn y_of(micrometres: Int, axis: DepthAxis) -> Int {
   height - min(micrometres, axis.top()) * height / axis.top()
 }
 
+// Returns an element for each line that the heading takes. All of its first entry is bold.
 fn titles(heading: [Text]) -> List<Html> {
-  List.filled_by(heading.size, i => {
+  var lines = List<(Text, Int)>()
+  for i, entry in heading {
     weight = if i == 0 { 700 } else { 400 }
+    for line in wrap(entry) { lines.push((line, weight)) }
+  }
+
+  List.filled_by(lines.size, i => {
+    (line, weight) = lines[i]
+    y = 20 * (i - lines.size)
     """
-      <text y="{20 * (i - heading.size)}" font-weight="{weight}">{heading[i]}</text>
+      <text y="{y}" font-weight="{weight}" font-size="{smaller_font_size(line)}">{line}</text>
       """
   })
+}
+
+// A word that's too long is cut into pieces, of which all but the last fill a line.
+fn wrap(text: Str) -> List<Text> {
+  var pieces = List<Text>()
+  for word in text.words() {
+    for piece in word.char_list().chunks(chars_per_line) { pieces.push(Text.from_chars(piece)) }
+  }
+
+  wrapping.at_spaces(pieces.join(" "), F64(chars_per_line), piece => F64(piece.char_count()))
+}
+
+// A full line of wide characters would still run off the page. Returns none if the line fits.
+fn smaller_font_size(line: Str) -> Int? {
+  room = 100 * (width + right_margin)
+  needed = line.char_list().sum(char_width)
+  if needed * font_size > room { room / needed } else { none }
+}
+
+// In hundredths of the font's size. The viewer chooses the font, so these allow for a wide, bold
+// one.
+table char_width(c: Char) -> Int {
+  ' '                                    => 35
+  'm' or 'w' or 'M' or 'W' or '%' or '@' => 111
+  'a'..='z' or '0'..='9'                 => 72
+  '!'..='~'                              => 88
+  else                                   => 111
 }
 
 // Returns a path along the tops of columns that begin at `left`.

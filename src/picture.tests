@@ -96,6 +96,26 @@ fn titles_of(heading: [Text]) -> List<Title> {
     })
 }
 
+fn line_lengths(name: Str) -> List<Int> { titles_of([name]).map(line => line.text.char_count()) }
+
+test "a line holds exactly 90 characters, however many bytes they take" {
+  letter = each("a", "à", "铝", "&")
+  expect line_lengths("{letter.repeat(88)} b") == [90]
+  expect line_lengths("{letter.repeat(89)} b") == [89, 1]
+  expect line_lengths(letter.repeat(180)) == [90, 90]
+  expect line_lengths("b {letter.repeat(91)} b") == [1, 90, 3]
+}
+
+test "extra spaces take no room, and a blank name keeps its line" {
+  expect line_lengths(" {"a".repeat(88)}   b ") == [90]
+  expect line_lengths(" ".repeat(each(0, 1, 200))) == [0]
+}
+
+test "an ordinary full line keeps its size" {
+  name = "Five-axis machining centre, HSK-A63 24,000 rpm electrospindle, 16 mm three-flute carbide"
+  expect titles_of([name]) == [Title { text: name, is_bold: true, size: 13 }]
+}
+
 const letters: List<Char> = List.filled_by(94, i => Char(u8(33 + i))) + "àØ×铝合金".char_list()
 
 // Most of the words are short, and the rest about fill one line or two.
