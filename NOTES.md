@@ -1,7 +1,8 @@
 # Notes
 
 ## Open questions about the spec
-None.
+- **Does a word of over 90 characters start a new line?** "Break a longer word at 90" is read as at
+  the word's own 90th character, so it does, and the line before it may be short.
 
 ## Rules that must always hold
 1. A recommended depth lies below every computed lobe by the margin that I chose.
