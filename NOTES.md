@@ -1,8 +1,9 @@
 # Notes
 
 ## Open questions about the spec
-- **Does a word of over 90 characters start a new line?** "Break a longer word at 90" is read as at
-  the word's own 90th character, so it does, and the line before it may be short.
+- **Should the last pass across be checked at its own width?** A plan's width is rounded up, so the
+  last pass can be narrower, by less than a micrometre for each pass across. Only the plan's width is
+  checked. The gap is 1 µm for 50 mm in 7 passes, but can be 0.1 mm in a hundred or more.
 
 ## Rules that must always hold
 1. A recommended depth lies below every computed lobe by the margin that I chose.
@@ -16,6 +17,10 @@
 7. No speed removes more metal than the first one on the list.
 8. The report and the picture both carry the warning just when the cut is interrupted.
 9. The picture shows the whole name, in order, in lines of at most 90 characters that overlap nothing.
+10. Nothing over the material's cutting speed is ever recommended.
+11. A plan clears the whole stock, and its pass keeps every rule for a recommended setting, at its own
+    width and milling.
+12. No speed, with any width and milling tried, gives a quicker plan than the first.
 
 ## Other rules that a user would notice
 - A cut is interrupted when a tooth's arc, arccos(1 − 2 × width ÷ diameter), is less than the angle
@@ -43,14 +48,33 @@
 - A column of a drawing shows the worst of its speeds, and is unknown if any of them is. So a pick
   can stand above its column, or in an unknown one. The depth axis may cut off the lobes' tips.
 - The picture breaks a name, like any line of its heading, at spaces into lines that are each as full
-  as they can be, and grows taller to hold them. A word of over 90 characters starts a line of its
-  own, and is broken at 90. Characters are Unicode code points. A run of spaces counts as one, and
-  those at the ends are dropped. The terminal prints the name on one line.
+  as they can be, and grows taller to hold them. Characters are Unicode code points. A run of spaces
+  counts as one, and those at the ends are dropped. The terminal prints the name on one line.
+- A word of over 90 characters starts a new line, even if that leaves the line before it short, and
+  is broken at its own 90th character.
 - A line of characters so wide that it might run off the picture, such as capitals or Chinese, is set
   in smaller type.
+- A speed is too fast if π × diameter × rpm ÷ 1000 exceeds `max_speed_m_per_min`, by however little.
+  It keeps its chatter and motor limits, but its depth is 0.000, limited by `wear`, even where another
+  limit is zero too. An unknown speed stays unknown. Picks, drawings and plans follow those depths.
+- Just before "Depths stay …", the report and the picture give the fastest whole speed that isn't too
+  fast, even if it's outside the spindle's range, or is 0 rpm.
+- Each width to try, with each milling, gives a plan. It takes the fewest passes of that width that
+  cover the stock, and shares the stock's width evenly among them, rounded up to a micrometre. Repeats
+  of a plan's width and milling count once.
+- At each speed, a plan takes the fewest levels of the depth that's recommended for its own width and
+  milling, and shares the stock's depth among them in the same way. Its feed is rounded as a pick's
+  is. A speed that's unknown, or whose depth or feed is zero, is skipped.
+- A plan's time is across × levels × (60 × length ÷ feed + return) seconds. Times are compared
+  exactly, and shown rounded up to a tenth. A plan takes its quickest speed, and the slower of equals.
+- The report ends with at most `--top` plans: quickest first, then wider, then down before up. One
+  whose own cut is interrupted is marked so. With none, it says so, and exits with 0.
+- The picture shows the plans' title under its picks, and then the first plan or that there's none.
+  The heading's warning, the chart, the picks and the CSV are those of the job's own cut.
 - The report names the first four ranges of unknown speeds, and the CSV has them all.
 - A job with nothing to recommend says so, and exits with 0.
-- An unknown field in a job is refused. Lengths, torques and powers have at most three decimals, and
-  speeds go up to 1,000,000 rpm.
+- An unknown field in a job is refused. Lengths, torques, powers, the cutting speed and the return
+  time have at most three decimals, and speeds go up to 1,000,000 rpm.
+- A width to try that's wider than the cutter is refused, even if the stock is narrower than both.
 - An output never overwrites the job, and the picture never overwrites the CSV. A command that's
   refused for that changes no file that was there. If both outputs name one new file, it gets the CSV.
