@@ -110,7 +110,7 @@ Proved, on the way from the options to the outputs:
   The map uses the `--margin` that was given, and each output is handed that map or its picks.
 - The report and the picture are handed the same heading, for the job that was read. The warning
   follows "Depths stay …" in it just when the cut was found to be interrupted.
- CSV cells read back as its own. It's marked `unknown` just when it is,
+- The numbers in a speed's CSV cells read back as its own. It's marked `unknown` just when it is,
   and then has no chatter limits and no recommended depth.
 - A column of a drawing promises no more than any speed that falls in it, and is unknown if one of
   them is.
