@@ -7,9 +7,10 @@ import ./lobes
 import ./motor { Load }
 import ./tolerance
 import ./units { Millimetres, Percent, Speed, Thousandths }
+import ./wear
 
 // What stops a cut from going deeper.
-pub type Limit = chatter | motor | flutes
+pub type Limit = chatter | motor | flutes | wear
 
 pub data Advice {
   chatter_limit: Millimetres,
@@ -77,6 +78,7 @@ pub spec fn is_safe(
     and clears(solution.shifted_lobes, period, margin, depth.units)
     and motor.can_drive(job.spindle, rpm, depth.units * solution.load)
     and depth <= job.cutter.flute_length_mm
+    and (depth == 0 or wear.can_stand(job, rpm))
     and any piece in solution.lobes.pieces {
       is_lowest(solution.lobes, period, piece) and is_in_sweep(job, piece)
     }
@@ -98,6 +100,7 @@ spec fn is_generous(job: Job, solution: Solution, margin: Percent, row: Row) -> 
   match advice.limited_by {
     :motor => advice.depth == row.motor_limit
     :flutes => advice.depth == job.cutter.flute_length_mm
+    :wear => not wear.can_stand(job, row.rpm)
     :chatter => not clears(solution.lobes, period, margin, advice.depth.units + 1)
       or not clears(solution.shifted_lobes, period, margin, advice.depth.units + 1)
   }
@@ -133,6 +136,9 @@ fn row_at(job: Job, solution: Solution, margin: Percent, rpm: Speed) -> Row {
   claim if result.advice is some(advice) { is_safe(job, solution, margin, rpm, advice.depth) }
   claim is_generous(job, solution, margin, result)
   claim has_true_limits(job, solution, result)
+  claim if result.advice is some(advice) and not wear.can_stand(job, rpm) {
+    advice.depth == 0 and advice.limited_by is :wear
+  }
 
   // With any margin, a cut is never made right on the boundary.
   claim if result.advice is some(advice) and margin > 0 and advice.depth > 0 {
@@ -158,6 +164,11 @@ fn row_at(job: Job, solution: Solution, margin: Percent, rpm: Speed) -> Row {
   if job.cutter.flute_length_mm < depth {
     depth = job.cutter.flute_length_mm
     limited_by = :flutes
+  }
+
+  if wear.is_too_fast(job, rpm) {
+    depth = 0
+    limited_by = :wear
   }
 
   Row { rpm, motor_limit, advice: Advice { chatter_limit, tolerant_limit, depth, limited_by } }

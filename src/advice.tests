@@ -29,6 +29,21 @@ test "a speed that the sweep didn't cover has no advice" {
   expect all[24_000 - 5000].advice is none
 }
 
+// The benchmark's cutter reaches 500 m/min at 15,915.5 rpm.
+test "a speed that's too fast loses its depth and nothing else, and an unknown one stays unknown" {
+  var sample = Job { ..samples.benchmark(), sweep: job.Sweep { from_hz: 925.0, to_hz: 950.0 } }
+  if each(false, true) { sample.spindle.max_power_kw = 0 }
+
+  var expected = rows(sample, solve(sample, 2), 20)
+  expect expected[15_915 - 5000..=15_916 - 5000].all(row => row.advice is not none)
+  for edit row in expected[15_916 - 5000..] {
+    row.advice = row.advice.map(known => Advice { ..known, depth: 0, limited_by: :wear })
+  }
+
+  sample.material.max_speed_m_per_min = 500
+  expect rows(sample, solve(sample, 2), 20) == expected
+}
+
 test "the margin comes off the limit that frequency errors could bring" {
   sample = samples.benchmark()
   advice = row_at(sample, solve(sample, 2), 50, 13_000).advice else panic("the speed is covered")

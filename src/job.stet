@@ -38,11 +38,13 @@ pub type Modes = List<Mode> where it.size > 0, "needs at least one mode"
 
 pub type Coefficient = F64 where 0.0 <= it <= 1e5, "must be 0 to 100000"
 pub type MainCoefficient = F64 where 1.0 <= it <= 1e5, "must be 1 to 100000 N/mm²"
+pub type CuttingSpeed = Thousandths where 0 < it <= 100_000, "must be above 0 and at most 100000"
 
 pub data Material {
   tangential_n_per_mm2: MainCoefficient,
   radial_n_per_mm2: Coefficient,
   edge_n_per_mm: Coefficient = 0.0,  // The tangential rubbing force, which only adds torque.
+  max_speed_m_per_min: CuttingSpeed? = none,
 }
 
 pub type Milling = up | down

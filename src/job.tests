@@ -72,6 +72,19 @@ test "each range is accepted up to the ends that its message gives, and no furth
   }
 }
 
+test "a cutting speed is above 0 and at most 100000, with at most three decimals" {
+  field = `"material.max_speed_m_per_min"`
+  (value, expected) = each(
+    ("0.001", "accepted"),
+    ("100000", "accepted"),
+    ("0", "{field}: must be above 0 and at most 100000"),
+    ("100000.001", "{field}: must be above 0 and at most 100000"),
+    ("250.0001", "{field}: must have at most 3 digits after the point"),
+  )
+
+  expect complaint(`"edge_n_per_mm": 27`, `"max_speed_m_per_min": ` + value) == expected
+}
+
 test "a misspelled limit is refused" {
   expect complaint("max_power_kw", "max_power")
     == `"spindle": line 15: max_power isn't allowed here. Did you mean max_power_kw?`

@@ -114,6 +114,24 @@ test "the CSV has a line for each speed" with scenarios {
   })
 }
 
+// The example's cutter reaches 1180 m/min at 23,475.4 rpm.
+test "every output keeps to the cutting speed" with scenarios {
+  with_tool(() => {
+    var entered = job.parse(read_file("job.json") else panic("it's given"))
+    entered.material.max_speed_m_per_min = 1180
+    entered.cutter.flute_length_mm = 1  // This makes the fastest speed the best.
+    write_file("job.json", json.encode(entered))
+    printed = run_command("job.json --tolerance 0 --csv map.csv --svg map.svg").stdout
+
+    line = "Cutting speed stays within 1180 m/min, or 23475 rpm"
+    expect printed.contains("\n{line}\nDepths stay") and printed.contains("\n1  23475  1.000")
+    expect read_file("map.svg")?.contains(">{line}</text>") == true
+
+    saved = read_file("map.csv") else panic("it was saved")
+    expect saved.contains(",1.000,flutes\n23476,") and saved.count(",0.000,wear\n") == 525
+  })
+}
+
 test "the heading and every output follow the options" with scenarios {
   set_time_limit(120s)
   with_tool(() => {

@@ -6,6 +6,7 @@ import ./advice { Row }
 import ./forces
 import ./job { Direction, Job }
 import ./units { Percent }
+import ./wear
 
 const most_ranges_listed = 4
 const warning = "The cut is interrupted, so lobes may be missing: confirm with a test cut"
@@ -40,6 +41,13 @@ pub fn describe_job(job: Job) -> List<Text> {
     if not job.modes.any(mode => mode.direction == direction) {
       lines.push("No mode is given along {direction.name}, so the tool is taken as rigid that way")
     }
+  }
+
+  if job.material.max_speed_m_per_min is some(limit) {
+    lines.push(
+      "Cutting speed stays within {limit.text().without_trailing_zeros()} m/min, "
+        + "or {wear.fastest_rpm(limit, job.cutter.diameter_mm)} rpm"
+    )
   }
 
   lines

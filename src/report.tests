@@ -15,6 +15,22 @@ test "a job is described by its own numbers, and its name can't steer the termin
   ]
 }
 
+test "the cutting speed comes just before the allowances, even outside the spindle's range" {
+  (limit, shown) = each(
+    ("250.50", "250.5 m/min, or 7973"),
+    ("0.001", "0.001 m/min, or 0"),
+    ("100000", "100000 m/min, or 3183098"),
+  )
+
+  var sample = samples.benchmark()
+  sample.material.max_speed_m_per_min = units.Thousandths.read(limit) else panic("it's a number")
+  expect heading(sample, 20, 2)[1..] == [
+    "No mode is given along y, so the tool is taken as rigid that way",
+    "Cutting speed stays within {shown} rpm",
+    "Depths stay 20% below the lobes, with each frequency off by up to 2%",
+  ]
+}
+
 // The benchmark feeds 0.2 mm a revolution in a 10 mm slot, and each 1000 mm³ takes 600 J to cut.
 test "a pick's feed, removal, torque and power are those worked out by hand" {
   known = Advice { chatter_limit: 9, tolerant_limit: 8, depth: 5, limited_by: :flutes }
