@@ -10,7 +10,10 @@ pub data Job {
   cut: Cut,
   spindle: Spindle,
   sweep: Sweep? = none,
-} where cut.width_mm <= cutter.diameter_mm, "the cut is wider than the cutter"
+  stock: Stock? = none,
+}
+  where cut.width_mm <= cutter.diameter_mm, "the cut is wider than the cutter",
+    can_cut_each_width(cutter, stock), "one of the stock's widths_mm is wider than the cutter"
 
 pub Job is Json
 
@@ -70,6 +73,25 @@ pub data Spindle {
 // The band of chatter frequencies in which the modes are trusted, such as that of the tap test.
 pub data Sweep { from_hz: F64, to_hz: F64 }
   where 0.0 <= from_hz < to_hz, "from_hz has to be at least 0 and below to_hz"
+
+// A block to clear in whole passes. Its length lies along the feed.
+pub data Stock {
+  length_mm: Length,
+  width_mm: Length,
+  depth_mm: Length,
+  widths_mm: Widths? = none,   // Without these, the cut's own width is tried.
+  millings: Millings? = none,  // And without these, its own milling.
+  return_s: Seconds = 0,       // This is lost after every pass.
+}
+
+pub type Widths = List<Length> where 1 <= it.size <= 20, "needs 1 to 20 widths"
+pub type Millings = List<Milling> where it.size > 0, "needs at least one of up and down"
+pub type Seconds = Thousandths where 0 <= it <= 3600
+
+fn can_cut_each_width(cutter: Cutter, stock: Stock?) -> Bool {
+  widths = stock?.widths_mm else return true
+  widths.all(width => width <= cutter.diameter_mm)
+}
 
 // An unknown field is refused, since a misspelled limit would otherwise be dropped.
 pub fn parse(source: [u8]) -> Job { json.decode_strict<Job>(source, accepts_non_finite: false) }

@@ -85,6 +85,41 @@ test "a cutting speed is above 0 and at most 100000, with at most three decimals
   expect complaint(`"edge_n_per_mm": 27`, `"max_speed_m_per_min": ` + value) == expected
 }
 
+fn stock_complaint(fields: Str) -> Text { complaint(`"cut":`, `"stock": {` + fields + `}, "cut":`) }
+
+const block = `"length_mm": 1, "width_mm": 1, "depth_mm": 1`
+
+test "a stock needs its three lengths, and takes no unknown field" {
+  expect stock_complaint(block) == "accepted"
+  expect stock_complaint(`"length_mm": 1, "width_mm": 1`).contains("depth_mm")
+  expect stock_complaint(block + `, "return": 1`).contains("return isn't allowed here")
+}
+
+test "each of a stock's fields is accepted up to its limits, and no further" {
+  (twenty, twenty_one) = ("[{"1, ".repeat(19)}1]", "[{"1, ".repeat(20)}1]")
+  (field, inside, outside) = each(
+    ("length_mm", ["0.001", "10000"], ["0", "-1", "10000.001", "1.0001"]),
+    ("width_mm", ["0.001", "10000"], ["0", "-1", "10000.001", "1.0001"]),
+    ("depth_mm", ["0.001", "10000"], ["0", "-1", "10000.001", "1.0001"]),
+    ("widths_mm", ["[0.001]", twenty], ["[]", twenty_one, "[1, 0]", "[1.0001]"]),
+    ("millings", [`["up"]`, `["down", "up", "down"]`], ["[]", `"up"`, `["climb"]`, "[1]"]),
+    ("return_s", ["0", "3600"], ["-0.001", "3600.001", "0.0001", "null"]),
+  )
+
+  others = ["length_mm", "width_mm", "depth_mm"].filter(name => name != field)
+  entry = others.map(name => "\"{name}\": 1, ").join("") + "\"{field}\": "
+  for value in inside { expect stock_complaint(entry + value) == "accepted" }
+  for value in outside {
+    expect stock_complaint(entry + value).starts_with("\"stock.{field}")
+  }
+}
+
+test "a width to try may be as wide as the cutter and no wider, however narrow the stock is" {
+  expect stock_complaint(block + `, "widths_mm": [8, 16]`) == "accepted"
+  expect stock_complaint(block + `, "widths_mm": [8, 16.001, 4]`)
+    == "one of the stock's widths_mm is wider than the cutter"
+}
+
 test "a misspelled limit is refused" {
   expect complaint("max_power_kw", "max_power")
     == `"spindle": line 15: max_power isn't allowed here. Did you mean max_power_kw?`
