@@ -5,6 +5,7 @@ import unicode
 import ./advice { Row }
 import ./forces
 import ./job { Direction, Job }
+import ./timing
 import ./units { Percent }
 import ./wear
 
@@ -68,7 +69,7 @@ pub fn list_picks(job: Job, picks: [Row]) -> List<Text> {
 
   for i, pick in picks {
     known = pick.advice else panic("a pick has advice")
-    feed = job.cut.feed_per_tooth_mm * F64(job.cutter.teeth) * F64(pick.rpm)
+    feed = timing.feed(job, pick.rpm)
     removal = feed * units.to_float(job.cut.width_mm) * units.to_float(known.depth) / 1000.0
     torque = F64(known.depth.units) * F64(forces.load(job)) / 1e9
     power = torque * F64(pick.rpm) * tau / 60_000.0
@@ -76,7 +77,7 @@ pub fn list_picks(job: Job, picks: [Row]) -> List<Text> {
       "{i + 1}",
       "{pick.rpm}",
       "{known.depth}",
-      round_down(feed).to_fixed(0),  // Any faster could overload the motor.
+      "{timing.whole_feed(job, pick.rpm)}",
       removal.to_fixed(1),
       torque.to_fixed(2),
       power.to_fixed(2),
@@ -87,9 +88,6 @@ pub fn list_picks(job: Job, picks: [Row]) -> List<Text> {
   aligned = unicode.format_table(table, [:right, :right, :right, :right, :right, :right, :right])
   aligned.lines().map(line => copy line)
 }
-
-// A product that ought to be whole can come out a few bits short, as 0.15 × 3 × 24000 does.
-fn round_down(product: F64) -> F64 { (product * (1.0 + 4.0 * F64.epsilon())).floor() }
 
 // Returns no lines if every speed is known.
 pub fn list_unknown(rows: [Row]) -> List<Text> {
