@@ -6,18 +6,19 @@ import ./chart
 import ./job
 import ./picks
 import ./picture
+import ./plans
 import ./report
 import ./sheet
 import ./units { Percent }
 
 // Maps the deepest chatter-free cut at each spindle speed, and lists the most productive settings.
 data Options {
-  job: cli.File,           // a JSON file with the cutter, modes, material, cut and spindle
-  margin: Percent = 20,    // how far to stay below the lobes
+  job: cli.File,  // a JSON file with the cutter, modes, material, cut, spindle and any stock
+  margin: Percent = 20,  // how far to stay below the lobes
   tolerance: Percent = 2,  // how far each natural frequency may be off
-  top: picks.Count = 5,    // the most speeds to list
-  csv: cli.File?,          // save the limits at every speed
-  svg: cli.File?,          // save the map as a picture
+  top: picks.Count = 5,  // the most speeds to list, and the most plans
+  csv: cli.File?,  // save the limits at every speed
+  svg: cli.File?,  // save the map as a picture
 }
 
 Options is cli.Cli {
@@ -102,6 +103,7 @@ fn run(options: Options) {
   refuse_overwriting(options.svg, options.job, "the job")
   refuse_overwriting(options.svg, options.csv, "the CSV")
 
+  planned = plans.best(entered, options.margin, options.tolerance, options.top)
   rows = advice.rows(entered, advice.solve(entered, options.tolerance), options.margin)
   picked = picks.best(rows, options.top)
   heading = report.heading(entered, options.margin, options.tolerance)
@@ -116,6 +118,7 @@ fn run(options: Options) {
     chart.draw(rows, picked),
     report.list_picks(entered, picked),
     report.list_unknown(rows),
+    report.list_plans(entered, planned),
   ])
 }
 

@@ -3,6 +3,7 @@ import json
 import math { tau }
 import random
 import server/scenarios { CommandResult, read_file, run_command, write_file }
+import ./forces
 import ./nyquist
 import ./samples
 
@@ -222,6 +223,115 @@ test "a saved setting doesn't chatter, stall the motor or bury the flutes" (seed
       rows.min_by(row => -(row.advice?.depth.units else 0) * row.rpm) else panic("there are rows")
     first_pick = printed.lines().first_where(line => line.starts_with("1 ")) else ""
     expect first_pick.words().list()[..3].join(" ") == "1 {best.rpm} {best.advice?.depth else 0}"
+  })
+}
+
+fn drawn_stock(edit rng: random.Rng) -> job.Stock {
+  job.Stock {
+    length_mm: units.Thousandths.units(1 + rng.below(500_000)),
+    width_mm: units.Thousandths.units(1 + rng.below(60_000)),
+    depth_mm: units.Thousandths.units(1 + rng.below(30_000)),
+    widths_mm: List.filled_by(2, _ => units.Thousandths.units(500 + rng.below(15_501))),
+    millings: [:up, :down],
+    return_s: units.Thousandths.units(rng.below(2) * rng.below(5000)),
+  }
+}
+
+// Counts passes one by one, until they cover the total.
+fn passes_over(total: job.Length, pass: units.Thousandths) -> Int {
+  var passes = 1
+  while pass * passes < total { passes += 1 }
+  passes
+}
+
+// A plan's line in the report, and its time as milliseconds multiplied by the feed.
+data Candidate { cut: job.Cut, rpm: Int, depth_mm: F64, ms_by_feed: Int, feed: Int, line: Text }
+
+// Every way to clear the stock with one cut, from the ticket's words and in whole numbers.
+fn candidates(sample: job.Job, stock: job.Stock, margin: Percent) -> List<Candidate> {
+  across = passes_over(stock.width_mm, sample.cut.width_mm)
+  var own = copy sample
+  own.cut.width_mm = stock.width_mm.div(across, :ceiling)
+  mark = if forces.is_interrupted(own) { " interrupted" } else { "" }
+
+  advice.rows(own, advice.solve(own, 0), margin).filter_map(row => {
+    known = try row.advice
+    if known.depth == 0 { return none }
+
+    levels = passes_over(stock.depth_mm, known.depth)
+    depth = stock.depth_mm.div(levels, :ceiling)
+    feed = 15 * own.cutter.teeth * row.rpm / 100
+    ms_by_feed = across * levels * (60 * stock.length_mm.units + stock.return_s.units * feed)
+    tenths = ms_by_feed.ceil_div(100 * feed)
+    line = "{own.cut.milling.name} {across} {own.cut.width_mm} {levels} {depth} {row.rpm} {feed} "
+      + "{tenths / 10}.{tenths % 10}{mark}"
+    Candidate {
+      cut: own.cut,
+      rpm: row.rpm,
+      depth_mm: units.to_float(depth),
+      ms_by_feed,
+      feed,
+      line,
+    }
+  })
+}
+
+// Ranks every speed of every cut together, and keeps the first of each cut.
+fn searched_plans(sample: job.Job, margin: Percent) -> List<Candidate> {
+  stock = sample.stock else panic("it's given")
+  var all = List<Candidate>(), firsts = List<Candidate>()
+  for width_mm in stock.widths_mm else panic("they're given") {
+    for milling in stock.millings else panic("they're given") {
+      all += candidates(
+        job.Job { ..sample, cut: job.Cut { ..sample.cut, width_mm, milling } },
+        stock,
+        margin,
+      )
+    }
+  }
+
+  all.sort_by(way => (-way.cut.width_mm.units, way.cut.milling.name, way.rpm))
+  all.sort_with((a, b) => i128(a.ms_by_feed) * b.feed < i128(b.ms_by_feed) * a.feed)
+  for way in all {
+    if not firsts.any(first => first.cut == way.cut) { firsts.push(way) }
+  }
+
+  firsts
+}
+
+test "the plans are those of a plain search, and don't chatter, stall, bury or burn the cutter" (
+  seed: u32,
+) with scenarios {
+  set_time_limit(120s)
+  var rng = random.new(u64(seed) + 1)
+  var sample = drawn_machine(seed, edit rng)
+  margin = Percent.units(rng.below(6000))
+
+  // The cutting speed may rule out all of the speeds, some of them or none.
+  m_per_turn = 0.008 * tau
+  limit = (m_per_turn * F64(sample.spindle.min_rpm + rng.below(150))).floor()
+  sample.material.max_speed_m_per_min = units.Thousandths.read("{limit}") else panic("it's whole")
+  sample.stock = drawn_stock(edit rng)
+  expected = searched_plans(sample, margin)
+
+  for way in expected {
+    own = job.Job { ..sample, cut: way.cut }
+    expect not nyquist.chatters(own, way.rpm, way.depth_mm * 10_000.0 / F64(10_000 - margin.units))
+    expect share_of_motor(own, way.rpm, way.depth_mm) <= 1.0
+    expect way.depth_mm <= units.to_float(own.cutter.flute_length_mm)
+    expect m_per_turn * F64(way.rpm) <= limit
+  }
+
+  with_tool(() => {
+    write_file("job.json", json.encode(sample))
+    printed = run_command("job.json --margin {margin} --tolerance 0").stdout
+    lines = printed.cut_text("\n\nPlans for stock").1?.lines() else panic("it has a title")
+    if expected.is_empty() {
+      expect lines[1..] == ["No plan can be recommended."]
+    } else {
+      expect lines[3..].map(line => line.words().list()[1..].join(" "))
+        == expected.map(way => way.line)
+    }
   })
 }
 

@@ -4,13 +4,15 @@ import printf
 import unicode
 import ./advice { Row }
 import ./forces
-import ./job { Direction, Job }
+import ./job { Direction, Job, Stock }
+import ./plans { Plan }
 import ./timing
 import ./units { Percent }
 import ./wear
 
 const most_ranges_listed = 4
 const warning = "The cut is interrupted, so lobes may be missing: confirm with a test cut"
+const no_plan = "No plan can be recommended."
 
 // The lines above the map, in both the report and the picture.
 pub fn heading(job: Job, margin: Percent, tolerance: Percent) -> List<Text> {
@@ -108,4 +110,42 @@ pub fn list_unknown(rows: [Row]) -> List<Text> {
     "Unknown: the sweep didn't cover {count.with_commas()} of {rows.size.with_noun("speed", "speeds")}",
     "  {ranges.first_items(most_ranges_listed).join(", ")} rpm{rest}",
   ]
+}
+
+fn plans_title(stock: Stock) -> Text {
+  length = stock.length_mm.text().without_trailing_zeros()
+  width = stock.width_mm.text().without_trailing_zeros()
+  depth = stock.depth_mm.text().without_trailing_zeros()
+  "Plans for stock {length} mm long, {width} mm wide and {depth} mm deep"
+}
+
+// Returns no lines if the job has no stock.
+pub fn list_plans(job: Job, planned: [Plan]) -> List<Text> {
+  stock = job.stock else return []
+  if planned.is_empty() { return [plans_title(stock), no_plan] }
+
+  var table: List<List<Text>> = [
+    ["", "milling", "across", "width", "levels", "depth", "speed", "feed", "time"],
+    ["", "", "", "mm", "", "mm", "rpm", "mm/min", "s"],
+  ]
+
+  for i, plan in planned {
+    var cells: List<Text> = [
+      "{i + 1}",
+      plan.milling.name,
+      "{plan.across}",
+      "{plan.width}",
+      "{plan.levels}",
+      "{plan.depth}",
+      "{plan.rpm}",
+      "{plan.feed}",
+      plan.time.in_seconds(),
+    ]
+
+    if plan.is_interrupted { cells.push("interrupted") }
+    table.push(cells)
+  }
+
+  aligned = unicode.format_table(table, [:right; 9])
+  [plans_title(stock)] + aligned.lines().map(line => copy line)
 }
