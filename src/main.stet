@@ -84,7 +84,7 @@ fn run(options: Options) {
     last picks.best(all, _) returned best and rows == all and shown == best
   }
 
-  claim before picture.svg(_, rows, shown) {
+  claim before picture.svg(_, rows, shown, _) {
     last picks.best(all, _) returned best and rows == all and shown == best
   }
 
@@ -93,7 +93,7 @@ fn run(options: Options) {
     last read_job(_) returned read and identical(described, read)
   }
 
-  claim before picture.svg(shown, _, _) { last report.heading returned lines and shown == lines }
+  claim before picture.svg(shown, _, _, _) { last report.heading returned lines and shown == lines }
   claim before print_paragraphs(shown) {
     last report.heading returned lines and shown.size > 0 and shown[0] == lines
   }
@@ -107,11 +107,12 @@ fn run(options: Options) {
   rows = advice.rows(entered, advice.solve(entered, options.tolerance), options.margin)
   picked = picks.best(rows, options.top)
   heading = report.heading(entered, options.margin, options.tolerance)
+  footer = report.describe_first_plan(entered, planned)
 
   // Two new names can't be compared until one of the files is there, so they're checked again.
   if options.csv is some(file) { save(file, sheet.text(rows)) }
   refuse_overwriting(options.svg, options.csv, "the CSV")
-  if options.svg is some(file) { save(file, picture.svg(heading, rows, picked)) }
+  if options.svg is some(file) { save(file, picture.svg(heading, rows, picked, footer)) }
 
   print_paragraphs([
     heading,

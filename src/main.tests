@@ -133,6 +133,53 @@ test "every output keeps to the cutting speed" with scenarios {
   })
 }
 
+// The job's own cut is interrupted, whatever its plan is.
+test "a stock adds its first plan to the picture, and changes nothing of the job's own cut"
+    with scenarios {
+  set_time_limit(120s)
+  (width_mm, to_hz, expected) = each(
+    (
+      job.Length(30),
+      9000.0,
+      """
+        down milling, 2 across at 15.000 mm wide, 2 levels at 0.750 mm deep
+        24000 rpm, 10800 mm/min, 2.7 s
+        """,
+    ),
+    (
+      job.Length(7),
+      9000.0,
+      """
+        down milling, 1 across at 7.000 mm wide, 1 level at 1.500 mm deep
+        24000 rpm, 10800 mm/min, 0.7 s, interrupted
+        """,
+    ),
+    (job.Length(7), 2.0, "No plan can be recommended."),
+  )
+
+  with_tool(() => {
+    var entered = job.Job { ..samples.aluminium(), sweep: job.Sweep { from_hz: 1.0, to_hz } }
+    entered.spindle.min_rpm = 23_990
+    write_file("plain.json", json.encode(entered))
+    entered.stock = job.Stock { length_mm: 120.5, width_mm, depth_mm: 1.5, widths_mm: [2, 16] }
+    write_file("job.json", json.encode(entered))
+
+    plain = run_command("plain.json --tolerance 0 --csv plain.csv --svg plain.svg").stdout
+    CommandResult { exit_code, stdout, .. } =
+      run_command("job.json --tolerance 0 --csv map.csv --svg map.svg")
+    title = "Plans for stock 120.5 mm long, {width_mm.units / 1000} mm wide and 1.5 mm deep"
+
+    expect exit_code == 0 and stdout.starts_with("{plain}\n{title}\n")
+    expect read_file("map.csv") == read_file("plain.csv")
+    expect words_in_picture("map.svg") == "{words_in_picture("plain.svg")}\n{title}\n{expected}"
+  })
+}
+
+fn words_in_picture(name: Str) -> Text {
+  drawn = read_file(name) else panic("it was saved")
+  drawn.split('<').filter_map(element => element.strip_prefix("text ")?.cut('>').1).join("\n")
+}
+
 test "the heading and every output follow the options" with scenarios {
   set_time_limit(120s)
   with_tool(() => {

@@ -25,14 +25,15 @@ const pale_blue = "#e4eefa"
 const orange = "#d9650b"
 const grey = "#d4d7dc"
 
-pub fn svg(heading: [Text], rows: [Row], picks: [Row]) -> Text {
+pub fn svg(heading: [Text], rows: [Row], picks: [Row], footer: [Text] = []) -> Text {
   require rows.size > 0
 
   axis = plot.depth_axis(rows)
   columns = plot.columns(rows, width)
   title_lines = titles(heading)
   top = 30 + 20 * title_lines.size
-  bottom = 95 + 20 * picks.size.ceil_div(keys_per_line)
+  under_picks = 95 + 20 * picks.size.ceil_div(keys_per_line)
+  bottom = under_picks + 20 * footer.size
   page_width = left_margin + width + right_margin
   page: Html = """
     <svg xmlns="http://www.w3.org/2000/svg" width="{page_width}" height="{top + height + bottom}"
@@ -45,7 +46,7 @@ pub fn svg(heading: [Text], rows: [Row], picks: [Row]) -> Text {
     {curve(0, columns.map(column => column.motor_limit), axis, orange)}
     {markers(rows, picks, axis)}
     <text x="{width / 2}" y="{height + 42}" text-anchor="middle">spindle speed, rpm</text>
-    {legend()}
+    {legend() + footer_lines(footer, height + under_picks + 10)}
     </g>
     </svg>
     """
@@ -69,6 +70,16 @@ fn titles(heading: [Text]) -> List<Html> {
     y = 20 * (i - lines.size)
     """
       <text y="{y}" font-weight="{weight}" font-size="{smaller_font_size(line)}">{line}</text>
+      """
+  })
+}
+
+// The first line is bold, and has this baseline.
+fn footer_lines(footer: [Text], first_y: Int) -> List<Html> {
+  List.filled_by(footer.size, i => {
+    weight = if i == 0 { 700 } else { 400 }
+    """
+      <text y="{first_y + 20 * i}" font-weight="{weight}">{footer[i]}</text>
       """
   })
 }

@@ -1,6 +1,10 @@
 import html
 import random
+import ./job
+import ./plans { Plan }
+import ./report
 import ./samples { rows_of }
+import ./timing
 
 test "each part is drawn where its numbers put it" {
   rows = rows_of([1, 0, 0.5])
@@ -63,7 +67,8 @@ test "each line of text starts on the page, and clear of the others" {
   rows = rows_of(List.filled(20, 1))
   var heading = List<Text>.filled(each(2..=5), "A job")
   heading[0] += " with a long name".repeat(each(0, 10, 100))
-  drawn = svg(heading, rows, rows[..each(0, 1, 5, 6, 11)])
+  drawn =
+    svg(heading, rows, rows[..each(0, 1, 5, 6, 11)], List<Text>.filled(each(0, 2, 3), "A plan"))
   page_height = attribute(drawn, "height") else panic("the page has a height")
   top = drawn.cut_text("translate(75 ").1?.cut(')').0.to_int() else panic("the plot has an origin")
 
@@ -76,6 +81,19 @@ test "each line of text starts on the page, and clear of the others" {
     expect -8 <= x < width and 13 <= y <= page_height - 4
     expect starts.count(other => (other.0 - x).abs() < 40 and (other.1 - y).abs() < 13) == 1
   }
+}
+
+test "the footer is a full line under every other text, in order" {
+  rows = rows_of(List.filled(20, 1))
+  texts = svg([], rows, rows[..each(0, 1, 5, 6, 11)], ["Plans", "None"])
+    .split('<')
+    .filter(element => element.starts_with("text "))
+    .map(element => (attribute(element, "y") else panic("a text has a baseline"), copy element))
+    .sorted()
+
+  [above, title, last] = texts.last_items(3) else panic("the legend has more")
+  expect title.1.ends_with(">Plans") and last.1.ends_with(">None")
+  expect above.0 + 20 <= title.0 <= last.0 - 20
 }
 
 data Title { text: Text, is_bold: Bool, size: Int }
@@ -181,6 +199,25 @@ test "a full line of any one character ends on the page" {
   for c in letters {
     expect titles_of(["{c}".repeat(90)]) is [line] and ends_on_page(line)
   }
+}
+
+test "the largest stock and the largest figures of a plan end on the page" {
+  stock = job.Stock { length_mm: 9999.999, width_mm: 9999.999, depth_mm: 9999.999, return_s: 3600 }
+  plan = Plan {
+    milling: :down,
+    across: 10_000_000,
+    width: 10_000,
+    levels: 10_000_000,
+    depth: 10_000,
+    rpm: 1_000_000,
+    feed: 100_000_000_000,
+    time: timing.time(stock, 100_000_000_000_000, 1),
+    is_interrupted: true,
+  }
+
+  lines = report.describe_first_plan(job.Job { ..samples.aluminium(), stock }, [plan])
+  expect lines.size == 3
+    and lines.all(text => ends_on_page(Title { text, is_bold: true, size: 13 }))
 }
 
 // Each pixel has two speeds here.

@@ -149,3 +149,16 @@ pub fn list_plans(job: Job, planned: [Plan]) -> List<Text> {
   aligned = unicode.format_table(table, [:right; 9])
   [plans_title(stock)] + aligned.lines().map(line => copy line)
 }
+
+// The lines under the picture's picks. A plan takes two, so that the largest figures fit.
+pub fn describe_first_plan(job: Job, planned: [Plan]) -> List<Text> {
+  stock = job.stock else return []
+  plan = planned.first() else return [plans_title(stock), no_plan]
+  mark = if plan.is_interrupted { ", interrupted" } else { "" }
+  [
+    plans_title(stock),
+    "{plan.milling.name} milling, {plan.across} across at {plan.width} mm wide, "
+      + "{plan.levels} {if plan.levels == 1 { "level" } else { "levels" }} at {plan.depth} mm deep",
+    "{plan.rpm} rpm, {plan.feed} mm/min, {plan.time.in_seconds()} s{mark}",
+  ]
+}
