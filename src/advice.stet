@@ -84,6 +84,19 @@ pub spec fn is_safe(
     }
 }
 
+pub proof fn shallower_is_safe(
+  job: Job,
+  solution: Solution,
+  margin: Percent,
+  rpm: Speed,
+  deep: Millimetres,
+  shallow: Millimetres,
+) {
+  claim if shallow <= deep and is_safe(job, solution, margin, rpm, deep) {
+    is_safe(job, solution, margin, rpm, shallow)
+  }
+}
+
 // A speed may be unknown only if it has no lobe, or a lowest one from outside the sweep.
 spec fn may_be_unknown(job: Job, solution: Solution, rpm: Speed) -> Bool {
   period = lobes.tooth_period(job.cutter.teeth, rpm)

@@ -56,9 +56,12 @@ fn print_paragraphs(paragraphs: [List<Text>]) {
 }
 
 fn run(options: Options) {
-  // The map is worked out for the job that was read, with the allowances that were asked for.
+  // Each map is worked out for the job that was read, with the allowances that were asked for. A
+  // plan's differs only in its cut.
   claim before advice.solve(solved, error) {
-    error == options.tolerance and last read_job(_) returned read and identical(solved, read)
+    error == options.tolerance
+      and last read_job(_) returned read
+      and identical(solved, job.Job { ..read, cut: solved.cut })
   }
 
   claim before advice.rows(mapped, solution, margin) {
@@ -72,13 +75,19 @@ fn run(options: Options) {
     margin == options.margin and error == options.tolerance
   }
 
-  // Each output is given that whole map, or the picks from it.
+  // Each output is given the whole map of the job's own cut, or the picks from it.
+  claim before picks.best(_, _) {
+    last read_job(_) returned read
+      and last advice.rows(mapped, _, _) returned _
+      and identical(mapped, read)
+  }
+
   claim before picks.best(rows, top) {
     last advice.rows returned all and rows == all and top == options.top
   }
 
-  claim before sheet.text(rows) { last advice.rows returned all and rows == all }
-  claim before report.list_unknown(rows) { last advice.rows returned all and rows == all }
+  claim before sheet.text(rows) { last picks.best(all, _) returned _ and rows == all }
+  claim before report.list_unknown(rows) { last picks.best(all, _) returned _ and rows == all }
   claim before report.list_picks(_, shown) { last picks.best returned best and shown == best }
   claim before chart.draw(rows, shown) {
     last picks.best(all, _) returned best and rows == all and shown == best
@@ -96,6 +105,26 @@ fn run(options: Options) {
   claim before picture.svg(shown, _, _, _) { last report.heading returned lines and shown == lines }
   claim before print_paragraphs(shown) {
     last report.heading returned lines and shown.size > 0 and shown[0] == lines
+  }
+
+  // They're both given the plans for that job, with the options that were asked for.
+  claim before plans.best(stocked, margin, error, top) {
+    (margin, error, top) == (options.margin, options.tolerance, options.top)
+      and last read_job(_) returned read
+      and identical(stocked, read)
+  }
+
+  claim before report.list_plans(_, shown) { last plans.best returned best and shown == best }
+  claim before report.describe_first_plan(_, shown) {
+    last plans.best returned best and shown == best
+  }
+
+  claim before picture.svg(_, _, _, shown) {
+    last report.describe_first_plan returned lines and shown == lines
+  }
+
+  claim before print_paragraphs(shown) {
+    last report.list_plans returned lines and shown.size > 0 and shown[shown.size - 1] == lines
   }
 
   entered = read_job(options.job)

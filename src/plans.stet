@@ -21,16 +21,53 @@ pub data Plan {
   is_interrupted: Bool,
 }
 
+spec fn are_fewest(passes: Int, most: Thousandths, total: Length) -> Bool {
+  (passes - 1) * most.units < total.units <= passes * most.units
+}
+
+spec fn clears(plan: Plan, stock: Stock) -> Bool {
+  plan.across * plan.width.units >= stock.width_mm.units
+    and plan.levels * plan.depth.units >= stock.depth_mm.units
+}
+
 // Returns the fewest passes of at most `most` that cover `total`, and an even share for each.
 fn divide(total: Length, most: Thousandths) -> (PassCount, Length) {
   require most > 0
+
+  claim are_fewest(result.0, most, total)
+  claim result.0 * (result.1.units - 1) < total.units <= result.0 * result.1.units
+
+  // Rounding the share up never makes a pass too large, or leaves the last with nothing to cut.
+  claim result.1 <= most and are_fewest(result.0, result.1, total)
 
   passes = total.units.ceil_div(most.units)
   (passes, Thousandths.units(total.units.ceil_div(passes)))
 }
 
+// The plan makes the job's cut at this row's speed, and no deeper than the row recommends.
+spec fn follows(plan: Plan, job: Job, row: Row) -> Bool {
+  plan.width == job.cut.width_mm
+    and plan.milling == job.cut.milling
+    and plan.rpm == row.rpm
+    and row.advice is some(known)
+    and plan.depth <= known.depth
+}
+
 // Plans the job's cut at one of its map's speeds. Returns none if that speed can't be used.
 fn plan_at(job: Job, stock: Stock, row: Row) -> Plan? {
+  claim (result is not none)
+    == (row.advice is some(known) and known.depth > 0 and timing.whole_feed(job, row.rpm) > 0)
+
+  claim if result is some(plan) and row.advice is some(known) {
+    are_fewest(plan.across, job.cut.width_mm, stock.width_mm)
+      and are_fewest(plan.levels, known.depth, stock.depth_mm)
+      and plan.feed == timing.whole_feed(job, row.rpm)
+      and plan.time == timing.time(stock, plan.across * plan.levels, plan.feed)
+      and plan.is_interrupted == forces.is_interrupted(job)
+  }
+
+  claim if result is some(plan) { clears(plan, stock) and follows(plan, job, row) }
+
   known = try row.advice
   if known.depth == 0 { return none }
 
@@ -54,6 +91,14 @@ fn plan_at(job: Job, stock: Stock, row: Row) -> Plan? {
 
 // The rows run from the slowest speed up, so of equal times the slower speed is kept.
 fn quickest(job: Job, stock: Stock, rows: [Row]) -> Plan? {
+  claim if result is some(plan) {
+    any row in rows { plan_at(job, stock, row) == plan }
+  }
+
+  claim every row in rows {
+    if plan_at(job, stock, row) is some(other) { result is some(plan) and plan.time <= other.time }
+  }
+
   var found: Plan? = none
   for row in rows {
     plan = plan_at(job, stock, row) else continue
@@ -64,8 +109,39 @@ fn quickest(job: Job, stock: Stock, rows: [Row]) -> Plan? {
   found
 }
 
+fn plan_cut(job: Job, stock: Stock, margin: Percent, tolerance: Percent) -> Plan? {
+  claim if result is some(plan) {
+    (plan.width, plan.milling) == (job.cut.width_mm, job.cut.milling)
+      and clears(plan, stock)
+      and plan.feed == timing.whole_feed(job, plan.rpm)
+      and plan.time == timing.time(stock, plan.across * plan.levels, plan.feed)
+      and advice.is_safe(job, advice.solve(job, tolerance), margin, plan.rpm, plan.depth)
+  }
+
+  claim every row in advice.rows(job, advice.solve(job, tolerance), margin) {
+    if plan_at(job, stock, row) is some(other) { result is some(plan) and plan.time <= other.time }
+  }
+
+  solution = advice.solve(job, tolerance)
+  rows = advice.rows(job, solution, margin)
+  plan = try quickest(job, stock, rows)
+  prove every row in rows {
+    if follows(plan, job, row) { advice.is_safe(job, solution, margin, plan.rpm, plan.depth) }
+  } by {
+    advice.shallower_is_safe(job, solution, margin, row.rpm, row.advice?.depth else 0, plan.depth)
+  }
+
+  plan
+}
+
 // Returns the width and the milling of each plan, without repeats.
 fn cuts_to_try(job: Job, stock: Stock) -> List<(Length, Milling)> {
+  claim every width in stock.widths_mm else [job.cut.width_mm] {
+    every milling in stock.millings else [job.cut.milling] {
+      result.has((divide(stock.width_mm, width).1, milling))
+    }
+  }
+
   var cuts = List<(Length, Milling)>()
   for width in stock.widths_mm else [job.cut.width_mm] {
     for milling in stock.millings else [job.cut.milling] {
@@ -82,13 +158,39 @@ fn with_cut(job: Job, width_mm: Length, milling: Milling) -> Job {
 
 // Returns up to `count` plans: the quickest first, then the wider, and then down before up.
 pub fn best(job: Job, margin: Percent, tolerance: Percent, count: picks.Count) -> List<Plan> {
-  stock = job.stock else return []
-  var found = List<Plan>()
-  for (width, milling) in cuts_to_try(job, stock) {
-    tried = with_cut(job, width, milling)
-    rows = advice.rows(tried, advice.solve(tried, tolerance), margin)
-    if quickest(tried, stock, rows) is some(plan) { found.push(plan) }
+  claim result.size <= count
+  claim every i in 1..result.size { result[i - 1].time <= result[i].time }
+
+  // Each plan clears the stock, and keeps the rules at its own width and milling.
+  claim every plan in result { job.stock is some(stock) and clears(plan, stock) }
+  claim every plan in result {
+    own = with_cut(job, plan.width, plan.milling)
+    advice.is_safe(own, advice.solve(own, tolerance), margin, plan.rpm, plan.depth)
   }
+
+  // Its feed and its time are those of its own speed and passes.
+  claim every plan in result {
+    plan.feed == timing.whole_feed(with_cut(job, plan.width, plan.milling), plan.rpm)
+      and job.stock is some(stock)
+      and plan.time == timing.time(stock, plan.across * plan.levels, plan.feed)
+  }
+
+  // No speed, with any width and milling tried, gives a quicker plan than the first.
+  claim if job.stock is some(stock) {
+    every cut in cuts_to_try(job, stock) {
+      tried = with_cut(job, cut.0, cut.1)
+      every row in advice.rows(tried, advice.solve(tried, tolerance), margin) {
+        if plan_at(tried, stock, row) is some(other) {
+          result.size > 0 and result[0].time <= other.time
+        }
+      }
+    }
+  }
+
+  stock = job.stock else return []
+  var found = cuts_to_try(job, stock).filter_map(((width, milling)) => {
+    plan_cut(with_cut(job, width, milling), stock, margin, tolerance)
+  })
 
   found.sort_by(plan => (plan.time, -plan.width.units, plan.milling is :up))
   found.truncate(count)
