@@ -74,14 +74,8 @@ proof fn ticks_keep_order(a_ticks: Int, a: Int, a_rate: Int, b_ticks: Int, b: In
   claim (a_ticks < b_ticks) == (a * b_rate < b * a_rate)
 
   spec both = a_rate * b_rate
-  prove 1 <= both <= ticks_per_ms
   prove a_ticks * both <= a * b_rate * ticks_per_ms < (a_ticks + 1) * both
   prove b_ticks * both <= b * a_rate * ticks_per_ms < (b_ticks + 1) * both
-  prove if a_ticks < b_ticks {
-    (a_ticks + 1) * both <= b_ticks * both
-  } else {
-    b_ticks * both <= a_ticks * both
-  }
 }
 
 // Rounds up to a tenth.
