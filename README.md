@@ -63,16 +63,62 @@ Start from [examples/aluminium.json](examples/aluminium.json).
 | `name` | Optional. The picture breaks it into lines of at most 90 characters. |
 | `cutter` | `diameter_mm`, `teeth` (evenly spaced) and `flute_length_mm`. |
 | `modes` | For each, its `direction` (`x` along the feed, or `y`), `frequency_hz`, `damping_ratio` (0.03 for 3%) and `stiffness_n_per_um`. |
-| `material` | The cutting coefficients `tangential_n_per_mm2` and `radial_n_per_mm2`, and optionally the tangential `edge_n_per_mm`. |
+| `material` | The cutting coefficients `tangential_n_per_mm2` and `radial_n_per_mm2`, and optionally the tangential `edge_n_per_mm` and the fastest cutting speed, `max_speed_m_per_min`. |
 | `cut` | `milling` (`up` or `down`), `width_mm` and `feed_per_tooth_mm`. |
 | `spindle` | `min_rpm`, `max_rpm`, a `torque_curve` of `rpm` and `torque_nm` that spans them, and optionally `max_power_kw`. |
 | `sweep` | Optional. `from_hz` and `to_hz` bound the chatter frequencies at which the modes are trusted. Without it, all are swept. |
+| `stock` | Optional. A block to clear: `length_mm` (along the feed), `width_mm` and `depth_mm`. It may have 1 to 20 `widths_mm` and a list of `millings` to try in place of the cut's own, and `return_s`, the seconds lost after every pass (0 by default, up to 3600). |
 
 **Enter the point where the torque starts to fall** in `torque_curve`. Between two points, the command
 draws one straight line in torque and one in power, and takes the lower. The power at 0 rpm is zero,
 so no speed up to the next point gets more torque than that point has. Without its point at 8,000
 rpm, the example would get 4.4 Nm all the way to 20,000 rpm. Up to 8,000 rpm the motor has 11 Nm, so
 that loses 60% of the depth that it could drive there.
+
+## Cutting speed
+
+With `"max_speed_m_per_min": 250` in the material, the example's report and picture say:
+
+```
+Cutting speed stays within 250 m/min, or 4973 rpm
+```
+
+A faster speed keeps its chatter and motor limits, but its recommended depth is 0.000, limited by
+`wear`. So it's in no pick or plan.
+
+## Plans
+
+To find the quickest way to clear a block in whole passes, add a stock to the example:
+
+```
+"stock": {
+  "length_mm": 200, "width_mm": 60, "depth_mm": 16,
+  "widths_mm": [8, 12, 16], "millings": ["up", "down"], "return_s": 1
+}
+```
+
+The report then ends with up to `--top` plans, and the picture shows the first:
+
+```
+Plans for stock 200 mm long, 60 mm wide and 16 mm deep
+   milling  across   width  levels  depth  speed    feed  time
+                        mm             mm    rpm  mm/min     s
+1     down       5  12.000       3  5.334  17900    8055  37.4
+2       up       5  12.000       3  5.334  17900    8055  37.4
+3     down       4  15.000       4  4.000  18954    8529  38.6
+4       up       4  15.000       4  4.000  18829    8473  38.7
+5     down       8   7.500       2  8.000  18423    8290  39.2  interrupted
+```
+
+The first cuts 3 levels, each of 5 passes side by side. The passes share the stock evenly, so a width
+of 16 mm becomes 15. Each plan is at the quickest speed for its own width and milling, and is marked
+if that cut is interrupted. The heading's warning, the chart, the picks and the CSV are still those
+of the job's own cut.
+
+The time is across × levels × (60 × length ÷ feed + return) seconds. **It leaves out acceleration and
+entering the stock.**
+
+Each width and milling needs a map of its own, so trying 40 takes the command about 40 times as long.
 
 ## Interrupted cuts
 
@@ -93,8 +139,9 @@ rubbing at low speeds, so confirm those settings with a test cut as well.
 Proved, given the computed lobes, the speeds that each passes over, and the cut's torque per mm:
 
 - A recommended depth lies below every lobe by the margin, including the lobes computed for
-  frequency errors. It's within the torque curve, the rated power and the flutes, and a micrometre
-  more would pass one of those limits.
+  frequency errors. It's within the torque curve, the rated power and the flutes, and is zero above
+  the cutting speed. A micrometre more would pass one of those limits. For the cutting speed, π is
+  rounded up at its 25th decimal.
 - The motor limit is the deepest cut that the torque curve and the rated power allow, however many
   points the curve has. The chatter limit is the lowest lobe, and the tolerant limit is the lowest
   once those for frequency errors are added.
@@ -103,6 +150,11 @@ Proved, given the computed lobes, the speeds that each passes over, and the cut'
   no lobe, or a lowest one from outside.
 - Each pick is one of those settings, and none of them removes more metal than the first pick. The
   picks are in order of the metal that they remove.
+- A plan's passes cover the stock's width and depth. Its pass keeps all of those limits, at a known
+  speed in the spindle's range, with the lobes and the torque of its own width and milling.
+- No speed, with any plan's width and milling, gives a quicker plan than the first. Every width is
+  tried with every milling, and there's a plan if any of them has a speed with a depth and a feed.
+  Plans are in order of time, and times compare exactly.
 
 Proved, on the way from the options to the outputs:
 
@@ -110,6 +162,8 @@ Proved, on the way from the options to the outputs:
   The map uses the `--margin` that was given, and each output is handed that map or its picks.
 - The report and the picture are handed the same heading, for the job that was read. The warning
   follows "Depths stay …" in it just when the cut was found to be interrupted.
+- The plans are made for the job that was read and the options that were given. The report's table
+  and the picture's lines are made from those plans.
 - The numbers in a speed's CSV cells read back as its own. It's marked `unknown` just when it is,
   and then has no chatter limits and no recommended depth.
 - A column of a drawing promises no more than any speed that falls in it, and is unknown if one of
@@ -128,10 +182,15 @@ The proofs stop there, and say nothing of a run that panics or never ends. The r
 - Whether a cut is interrupted, against a tooth stepped round a revolution, at the exact ties for
   drawn diameters, and at the nearest misses that a job can have.
 - Which hills are picked after the first, against a plain search.
-- Reading the job and the options, the table, the list of unknown speeds, the CSV's heading and
+- Rounding a feed down and a plan's time up, which of equal speeds or plans comes first, and that
+  repeats count once.
+- That rounding π costs no allowed speed, at the nearest misses that a job can have.
+- Reading the job and the options, the tables, the list of unknown speeds, the CSV's heading and
   lines, where the drawings put each column, and that no output overwrites the job.
 - That the picture shows the warning and the whole name, on drawn names. A line's width is checked
   against DejaVu Sans Bold, a wide font, with any character outside ASCII taken as square.
+- The line about the cutting speed, and that the picture shows the first plan under its picks.
 - The whole command, on drawn machines: the saved settings are tried for chatter, torque and power.
+  So are the plans, which are also compared with a plain search.
 
 The job's ranges are checked as it's read.
