@@ -153,6 +153,9 @@ fn cuts_to_try(job: Job, stock: Stock) -> List<(Length, Milling)> {
 }
 
 fn with_cut(job: Job, width_mm: Length, milling: Milling) -> Job {
+  claim result.cut.width_mm == width_mm and result.cut.milling == milling
+  claim identical(result.cut.feed_per_tooth_mm, job.cut.feed_per_tooth_mm)
+
   Job { ..job, cut: Cut { ..job.cut, width_mm, milling } }
 }
 
