@@ -1,9 +1,10 @@
 # Notes
 
 ## Open questions about the spec
-- **Should the last pass across be checked at its own width?** A plan's width is rounded up, so the
-  last pass can be narrower, by less than a micrometre for each pass across. Only the plan's width is
-  checked. The gap is 1 µm for 50 mm in 7 passes, but can be 0.1 mm in a hundred or more.
+- **Is it intended that a zigzag can be shallower, and so slower, than cutting one way?** The way back
+  turns down milling into up, or up into down, and the two have different lobes. The ticket names only
+  the first pass's milling, but rules 1, 2, 5 and 11 are kept for every pass. So a zigzag may need
+  more levels or another speed, or have no plan.
 
 ## Rules that must always hold
 1. A recommended depth lies below every computed lobe by the margin that I chose.
@@ -18,9 +19,12 @@
 8. The report and the picture both carry the warning just when the cut is interrupted.
 9. The picture shows the whole name, in order, in lines of at most 90 characters that overlap nothing.
 10. Nothing over the material's cutting speed is ever recommended.
-11. A plan clears the whole stock, and its pass keeps every rule for a recommended setting, at its own
-    width and milling.
+11. A plan clears the whole stock, and each pass keeps every rule for a recommended setting, at its
+    own width and milling. That includes a zigzag's passes on the way back.
 12. No speed, with any width and milling tried, gives a quicker plan than the first.
+13. A zigzag's time counts every pass, and one return for each level.
+14. A job with no `zigzag`, or with `false`, is planned one way: the other milling never limits a
+    plan, and every pass has its return.
 
 ## Other rules that a user would notice
 - A cut is interrupted when a tooth's arc, arccos(1 − 2 × width ÷ diameter), is less than the angle
@@ -62,11 +66,17 @@
 - Each width to try, with each milling, gives a plan. It takes the fewest passes of that width that
   cover the stock, and shares the stock's width evenly among them, rounded up to a micrometre. Repeats
   of a plan's width and milling count once.
+- A last pass that rounding leaves a little narrower counts as a pass of the plan's full width.
 - At each speed, a plan takes the fewest levels of the depth that's recommended for its own width and
   milling, and shares the stock's depth among them in the same way. Its feed is rounded as a pick's
   is. A speed that's unknown, or whose depth or feed is zero, is skipped.
-- A plan's time is across × levels × (60 × length ÷ feed + return) seconds. Times are compared
-  exactly, and shown rounded up to a tenth. A plan takes its quickest speed, and the slower of equals.
+- In a zigzag, a plan's milling is that of its first pass. With two or more passes across, it takes the
+  lower of the depths recommended for up and for down milling, and skips a speed that's unknown for
+  either. With one pass across, it's the same as without a zigzag.
+- A plan's time is across × levels × (60 × length ÷ feed + return) seconds, or in a zigzag
+  levels × (across × 60 × length ÷ feed + return). Times are compared exactly, and shown rounded up to
+  a tenth. A plan takes its quickest speed, and the slower of equals.
+- With `zigzag`, the plans' title ends ", in a zigzag" in the report and the picture, even with no plan.
 - The report ends with at most `--top` plans: quickest first, then wider, then down before up. One
   whose own cut is interrupted is marked so. With none, it says so, and exits with 0.
 - The picture shows the plans' title under its picks, and then the first plan or that there's none.
