@@ -82,6 +82,7 @@ pub data Stock {
   widths_mm: Widths? = none,   // Without these, the cut's own width is tried.
   millings: Millings? = none,  // And without these, its own milling.
   return_s: Seconds = 0,       // This is lost after every pass.
+  zigzag: Bool = false,        // Whether every second pass of a level is cut on the way back.
 }
 
 pub type Widths = List<Length> where 1 <= it.size <= 20, "needs 1 to 20 widths"

@@ -104,6 +104,7 @@ test "each of a stock's fields is accepted up to its limits, and no further" {
     ("widths_mm", ["[0.001]", twenty], ["[]", twenty_one, "[1, 0]", "[1.0001]"]),
     ("millings", [`["up"]`, `["down", "up", "down"]`], ["[]", `"up"`, `["climb"]`, "[1]"]),
     ("return_s", ["0", "3600"], ["-0.001", "3600.001", "0.0001", "null"]),
+    ("zigzag", ["true", "false"], [`"sometimes"`, `"true"`, "1", "null"]),
   )
 
   others = ["length_mm", "width_mm", "depth_mm"].filter(name => name != field)

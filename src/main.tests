@@ -273,7 +273,7 @@ test "a saved setting doesn't chatter, stall the motor or bury the flutes" (seed
   })
 }
 
-fn drawn_stock(edit rng: random.Rng) -> job.Stock {
+fn drawn_stock(zigzag: Bool, edit rng: random.Rng) -> job.Stock {
   job.Stock {
     length_mm: units.Thousandths.units(1 + rng.below(500_000)),
     width_mm: units.Thousandths.units(1 + rng.below(60_000)),
@@ -281,6 +281,7 @@ fn drawn_stock(edit rng: random.Rng) -> job.Stock {
     widths_mm: List.filled_by(2, _ => units.Thousandths.units(500 + rng.below(15_501))),
     millings: [:up, :down],
     return_s: units.Thousandths.units(rng.below(2) * rng.below(5000)),
+    zigzag,
   }
 }
 
@@ -292,7 +293,15 @@ fn passes_over(total: job.Length, pass: units.Thousandths) -> Int {
 }
 
 // A plan's line in the report, and its time as milliseconds multiplied by the feed.
-data Candidate { cut: job.Cut, rpm: Int, depth_mm: F64, ms_by_feed: Int, feed: Int, line: Text }
+data Candidate {
+  cut: job.Cut,
+  millings: List<job.Milling>,  // Those of all its passes.
+  rpm: Int,
+  depth_mm: F64,
+  ms_by_feed: Int,
+  feed: Int,
+  line: Text,
+}
 
 // Every way to clear the stock with one cut, from the ticket's words and in whole numbers.
 fn candidates(sample: job.Job, stock: job.Stock, margin: Percent) -> List<Candidate> {
@@ -301,11 +310,20 @@ fn candidates(sample: job.Job, stock: job.Stock, margin: Percent) -> List<Candid
   own.cut.width_mm = stock.width_mm.div(across, :ceiling)
   mark = if forces.is_interrupted(own) { " interrupted" } else { "" }
 
-  advice.rows(own, advice.solve(own, 0), margin).filter_map(row => {
-    known = try row.advice
-    if known.depth == 0 { return none }
+  millings = job.Milling.all.filter(way => way == own.cut.milling or (stock.zigzag and across > 1))
+  maps = millings.map(milling => {
+    pass = job.Job { ..own, cut: job.Cut { ..own.cut, milling } }
+    advice.rows(pass, advice.solve(pass, 0), margin)
+  })
 
-    levels = passes_over(stock.depth_mm, known.depth)
+  maps[0].filter_map(row => {
+    var levels = 1
+    for rows in maps {
+      known = try rows[row.rpm - own.spindle.min_rpm].advice
+      if known.depth == 0 { return none }
+      levels = max(levels, passes_over(stock.depth_mm, known.depth))
+    }
+
     depth = stock.depth_mm.div(levels, :ceiling)
     feed = 15 * own.cutter.teeth * row.rpm / 100
     ms_by_feed = across * levels * (60 * stock.length_mm.units + stock.return_s.units * feed)
@@ -314,6 +332,7 @@ fn candidates(sample: job.Job, stock: job.Stock, margin: Percent) -> List<Candid
       + "{tenths / 10}.{tenths % 10}{mark}"
     Candidate {
       cut: own.cut,
+      millings,
       rpm: row.rpm,
       depth_mm: units.to_float(depth),
       ms_by_feed,
@@ -358,14 +377,18 @@ test "the plans are those of a plain search, and don't chatter, stall, bury or b
   m_per_turn = 0.008 * tau
   limit = (m_per_turn * F64(sample.spindle.min_rpm + rng.below(150))).floor()
   sample.material.max_speed_m_per_min = units.Thousandths.read("{limit}") else panic("it's whole")
-  sample.stock = drawn_stock(edit rng)
+  sample.stock = drawn_stock(each(false, true), edit rng)
   expected = searched_plans(sample, margin)
 
   for way in expected {
-    own = job.Job { ..sample, cut: way.cut }
-    expect not nyquist.chatters(own, way.rpm, way.depth_mm * 10_000.0 / F64(10_000 - margin.units))
-    expect share_of_motor(own, way.rpm, way.depth_mm) <= 1.0
-    expect way.depth_mm <= units.to_float(own.cutter.flute_length_mm)
+    with_margin_mm = way.depth_mm * 10_000.0 / F64(10_000 - margin.units)
+    for milling in way.millings {
+      pass = job.Job { ..sample, cut: job.Cut { ..way.cut, milling } }
+      expect not nyquist.chatters(pass, way.rpm, with_margin_mm)
+      expect share_of_motor(pass, way.rpm, way.depth_mm) <= 1.0
+    }
+
+    expect way.depth_mm <= units.to_float(sample.cutter.flute_length_mm)
     expect m_per_turn * F64(way.rpm) <= limit
   }
 

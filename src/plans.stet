@@ -10,7 +10,7 @@ type PassCount = Int where 1 <= it <= 10_000_000
 
 // The stock is cut in `levels` layers, each of `across` passes side by side.
 pub data Plan {
-  milling: Milling,
+  milling: Milling,  // In a zigzag, this is the first pass's.
   across: PassCount,
   width: Length,
   levels: PassCount,
@@ -109,6 +109,31 @@ fn quickest(job: Job, stock: Stock, rows: [Row]) -> Plan? {
   found
 }
 
+// Whether any pass is cut on the way back, which takes a second pass across.
+fn cuts_both_ways(stock: Stock, width: Length) -> Bool { stock.zigzag and width < stock.width_mm }
+
+// On the way back the stock is on the cutter's other side, so up and down milling change places.
+fn way_back(job: Job) -> Job {
+  with_cut(job, job.cut.width_mm, if job.cut.milling is :up { :down } else { :up })
+}
+
+// Of two rows for one speed, returns one that's unknown, or else the shallower.
+fn stricter(a: Row, b: Row) -> Row {
+  first = a.advice else return a
+  second = b.advice else return b
+  if first.depth <= second.depth { a } else { b }
+}
+
+// Returns a map whose depths hold for every pass over the stock.
+fn rows_for_passes(job: Job, stock: Stock, margin: Percent, tolerance: Percent) -> List<Row> {
+  rows = advice.rows(job, advice.solve(job, tolerance), margin)
+  if not cuts_both_ways(stock, job.cut.width_mm) { return rows }
+
+  back = way_back(job)
+  back_rows = advice.rows(back, advice.solve(back, tolerance), margin)
+  List.filled_by(rows.size, i => stricter(rows[i], back_rows[i]))
+}
+
 fn plan_cut(job: Job, stock: Stock, margin: Percent, tolerance: Percent) -> Plan? {
   claim if result is some(plan) {
     (plan.width, plan.milling) == (job.cut.width_mm, job.cut.milling)
@@ -122,8 +147,8 @@ fn plan_cut(job: Job, stock: Stock, margin: Percent, tolerance: Percent) -> Plan
     if plan_at(job, stock, row) is some(other) { result is some(plan) and plan.time <= other.time }
   }
 
-  solution = advice.solve(job, tolerance)
-  rows = advice.rows(job, solution, margin)
+  spec solution = advice.solve(job, tolerance)
+  rows = rows_for_passes(job, stock, margin, tolerance)
   plan = try quickest(job, stock, rows)
   prove every row in rows {
     if follows(plan, job, row) { advice.is_safe(job, solution, margin, plan.rpm, plan.depth) }

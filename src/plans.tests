@@ -70,3 +70,23 @@ test "repeats count once, and ties go to the wider plan and then to down milling
   count = each(1, 3, 9)
   expect listed(stock, count) == expected.first_items(count)
 }
+
+// At 24,000 rpm and 8 mm wide, down milling may go 3.842 mm deep, and up milling only 1.916.
+test "a zigzag is no deeper than either milling allows, unless it has one pass across" {
+  two = Stock { length_mm: 100, width_mm: 16, depth_mm: 3, millings: [:down, :up] }
+  expect listed(two) == ["down 2 × 8.000 × 1", "up 2 × 8.000 × 2"]
+  expect listed(Stock { ..two, zigzag: true }) == ["down 2 × 8.000 × 2", "up 2 × 8.000 × 2"]
+
+  one = Stock { ..two, width_mm: 8, zigzag: true }
+  expect listed(one) == ["down 1 × 8.000 × 1", "up 1 × 8.000 × 2"]
+}
+
+// This sweep covers 14,566 rpm in down milling, but not in up milling.
+test "a zigzag skips a speed that's unknown either way" {
+  var sample = Job { ..samples.aluminium(), sweep: job.Sweep { from_hz: 500.0, to_hz: 1000.0 } }
+  sample.spindle = job.Spindle { ..sample.spindle, min_rpm: 14_566, max_rpm: 14_566 }
+  stock = Stock { length_mm: 100, width_mm: 16, depth_mm: 1, millings: [:down, :up] }
+
+  expect best(Job { ..sample, stock }, 20, 0, 9) is [Plan { milling: :down, .. }]
+  expect best(Job { ..sample, stock: Stock { ..stock, zigzag: true } }, 20, 0, 9) == []
+}
