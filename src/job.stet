@@ -81,7 +81,7 @@ pub data Stock {
   depth_mm: Length,
   widths_mm: Widths? = none,   // Without these, the cut's own width is tried.
   millings: Millings? = none,  // And without these, its own milling.
-  return_s: Seconds = 0,       // This is lost after every pass.
+  return_s: Seconds = 0,       // This is lost after every pass, or in a zigzag every level.
   zigzag: Bool = false,        // Whether every second pass of a level is cut on the way back.
 }
 

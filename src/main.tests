@@ -326,7 +326,9 @@ fn candidates(sample: job.Job, stock: job.Stock, margin: Percent) -> List<Candid
 
     depth = stock.depth_mm.div(levels, :ceiling)
     feed = 15 * own.cutter.teeth * row.rpm / 100
-    ms_by_feed = across * levels * (60 * stock.length_mm.units + stock.return_s.units * feed)
+    (cutting, returning) = (60 * stock.length_mm.units, stock.return_s.units * feed)
+    level = if stock.zigzag { across * cutting + returning } else { across * (cutting + returning) }
+    ms_by_feed = levels * level
     tenths = ms_by_feed.ceil_div(100 * feed)
     line = "{own.cut.milling.name} {across} {own.cut.width_mm} {levels} {depth} {row.rpm} {feed} "
       + "{tenths / 10}.{tenths % 10}{mark}"

@@ -211,7 +211,7 @@ test "the largest stock and the largest figures of a plan end on the page" {
     depth: 10_000,
     rpm: 1_000_000,
     feed: 100_000_000_000,
-    time: timing.time(stock, 100_000_000_000_000, 1),
+    time: timing.time(stock, 10_000_000, 10_000_000, 1),
     is_interrupted: true,
   }
 

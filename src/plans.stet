@@ -3,10 +3,8 @@ import ./advice { Row }
 import ./forces
 import ./job { Cut, Job, Length, Milling, Stock }
 import ./picks
-import ./timing { FeedRate, Time }
+import ./timing { FeedRate, PassCount, Time }
 import ./units { Percent, Speed, Thousandths }
-
-type PassCount = Int where 1 <= it <= 10_000_000
 
 // The stock is cut in `levels` layers, each of `across` passes side by side.
 pub data Plan {
@@ -62,7 +60,7 @@ fn plan_at(job: Job, stock: Stock, row: Row) -> Plan? {
     are_fewest(plan.across, job.cut.width_mm, stock.width_mm)
       and are_fewest(plan.levels, known.depth, stock.depth_mm)
       and plan.feed == timing.whole_feed(job, row.rpm)
-      and plan.time == timing.time(stock, plan.across * plan.levels, plan.feed)
+      and plan.time == timing.time(stock, plan.across, plan.levels, plan.feed)
       and plan.is_interrupted == forces.is_interrupted(job)
   }
 
@@ -84,7 +82,7 @@ fn plan_at(job: Job, stock: Stock, row: Row) -> Plan? {
     depth,
     rpm: row.rpm,
     feed,
-    time: timing.time(stock, across * levels, feed),
+    time: timing.time(stock, across, levels, feed),
     is_interrupted: forces.is_interrupted(job),
   }
 }
@@ -139,7 +137,7 @@ fn plan_cut(job: Job, stock: Stock, margin: Percent, tolerance: Percent) -> Plan
     (plan.width, plan.milling) == (job.cut.width_mm, job.cut.milling)
       and clears(plan, stock)
       and plan.feed == timing.whole_feed(job, plan.rpm)
-      and plan.time == timing.time(stock, plan.across * plan.levels, plan.feed)
+      and plan.time == timing.time(stock, plan.across, plan.levels, plan.feed)
       and advice.is_safe(job, advice.solve(job, tolerance), margin, plan.rpm, plan.depth)
   }
 
@@ -200,7 +198,7 @@ pub fn best(job: Job, margin: Percent, tolerance: Percent, count: picks.Count) -
   claim every plan in result {
     plan.feed == timing.whole_feed(with_cut(job, plan.width, plan.milling), plan.rpm)
       and job.stock is some(stock)
-      and plan.time == timing.time(stock, plan.across * plan.levels, plan.feed)
+      and plan.time == timing.time(stock, plan.across, plan.levels, plan.feed)
   }
 
   // No speed, with any width and milling tried, gives a quicker plan than the first.

@@ -19,6 +19,18 @@ test "a plan takes the quickest speed, and the slower of equals" {
   expect planned([4, 5, 9, 5, 4, 4, 5, 6])?.rpm == 1006
 }
 
+// Half the levels at a third of the feed only pays if it saves ten returns, and not one.
+test "a zigzag's speed is chosen by its own time" {
+  var rows = rows_of([10, 5])
+  rows[1].rpm = 3000
+  stock = Stock { ..slot, width_mm: 100, return_s: 20 }
+  expect quickest(samples.benchmark(), stock, rows)?.rpm == 1000
+  expect quickest(samples.benchmark(), Stock { ..stock, zigzag: true }, rows)?.rpm == 3000
+
+  tied = Stock { ..stock, return_s: 100, zigzag: true }
+  expect quickest(samples.benchmark(), tied, rows)?.rpm == 1000
+}
+
 test "a speed that's unknown, or has no depth or no feed, is skipped" {
   expect planned([0, 0]) is none
   expect planned([0, 1, 0])?.rpm == 1001

@@ -4,10 +4,10 @@ import ./units { Speed }
 
 // A job's ranges allow no more than these.
 const fastest_feed = 100_000_000_000
-const most_passes = 100_000_000_000_000
+const most_passes = 10_000_000
 
 pub type FeedRate = Int where 1 <= it <= fastest_feed
-pub type Passes = Int where 1 <= it <= most_passes
+pub type PassCount = Int where 1 <= it <= most_passes  // Across a stock, or down through it.
 
 // In mm/min.
 pub fn feed(job: Job, rpm: Speed) -> F64 {
@@ -29,8 +29,12 @@ pub data Time { ms: i128, ticks: i128 }
 pub Time is Ordered
 
 // The time in milliseconds, multiplied by the feed to keep it whole.
-pub spec fn ms_by_feed(stock: Stock, passes: Int, rate: Int) -> Int {
-  passes * (60 * stock.length_mm.units + stock.return_s.units * rate)
+pub spec fn ms_by_feed(stock: Stock, across: Int, levels: Int, rate: Int) -> Int {
+  if stock.zigzag {
+    levels * (across * 60 * stock.length_mm.units + stock.return_s.units * rate)
+  } else {
+    across * levels * (60 * stock.length_mm.units + stock.return_s.units * rate)
+  }
 }
 
 spec fn Time.in_ticks(self) -> Int { @ms * ticks_per_ms + @ticks }
@@ -39,30 +43,35 @@ spec fn is_rounded_down(ticks: Int, total: Int, rate: Int) -> Bool {
   ticks * rate <= total * ticks_per_ms < (ticks + 1) * rate
 }
 
-pub fn time(stock: Stock, passes: Passes, rate: FeedRate) -> Time {
+pub fn time(stock: Stock, across: PassCount, levels: PassCount, rate: FeedRate) -> Time {
   claim 0 <= result.ticks < ticks_per_ms
-  claim is_rounded_down(result.in_ticks(), ms_by_feed(stock, passes, rate), rate)
+  claim is_rounded_down(result.in_ticks(), ms_by_feed(stock, across, levels, rate), rate)
 
-  total = i128(passes) * (60 * stock.length_mm.units + stock.return_s.units * rate)
+  passes = i128(across) * levels
+  returns = if stock.zigzag { i128(levels) } else { passes }
+  total = passes * 60 * stock.length_mm.units + returns * stock.return_s.units * rate
   Time { ms: total / rate, ticks: total % rate * ticks_per_ms / rate }
 }
 
 pub proof fn compares_exactly(
   stock: Stock,
-  a: Passes,
+  a_across: PassCount,
+  a_levels: PassCount,
   a_rate: FeedRate,
-  b: Passes,
+  b_across: PassCount,
+  b_levels: PassCount,
   b_rate: FeedRate,
 ) {
-  claim (time(stock, a, a_rate) < time(stock, b, b_rate))
-    == (ms_by_feed(stock, a, a_rate) * b_rate < ms_by_feed(stock, b, b_rate) * a_rate)
+  claim (time(stock, a_across, a_levels, a_rate) < time(stock, b_across, b_levels, b_rate))
+    == (ms_by_feed(stock, a_across, a_levels, a_rate) * b_rate
+      < ms_by_feed(stock, b_across, b_levels, b_rate) * a_rate)
 
   ticks_keep_order(
-    time(stock, a, a_rate).in_ticks(),
-    ms_by_feed(stock, a, a_rate),
+    time(stock, a_across, a_levels, a_rate).in_ticks(),
+    ms_by_feed(stock, a_across, a_levels, a_rate),
     a_rate,
-    time(stock, b, b_rate).in_ticks(),
-    ms_by_feed(stock, b, b_rate),
+    time(stock, b_across, b_levels, b_rate).in_ticks(),
+    ms_by_feed(stock, b_across, b_levels, b_rate),
     b_rate,
   )
 }
