@@ -157,17 +157,25 @@ test "a stock adds its first plan to the picture, and changes nothing of the job
     (job.Length(7), 2.0, "No plan can be recommended."),
   )
 
+  (zigzag, ending) = each((false, "deep"), (true, "deep, in a zigzag"))
   with_tool(() => {
     var entered = job.Job { ..samples.aluminium(), sweep: job.Sweep { from_hz: 1.0, to_hz } }
     entered.spindle.min_rpm = 23_990
     write_file("plain.json", json.encode(entered))
-    entered.stock = job.Stock { length_mm: 120.5, width_mm, depth_mm: 1.5, widths_mm: [2, 16] }
+    entered.stock = job.Stock {
+      length_mm: 120.5,
+      width_mm,
+      depth_mm: 1.5,
+      widths_mm: [2, 16],
+      zigzag,
+    }
+
     write_file("job.json", json.encode(entered))
 
     plain = run_command("plain.json --tolerance 0 --csv plain.csv --svg plain.svg").stdout
     CommandResult { exit_code, stdout, .. } =
       run_command("job.json --tolerance 0 --csv map.csv --svg map.svg")
-    title = "Plans for stock 120.5 mm long, {width_mm.units / 1000} mm wide and 1.5 mm deep"
+    title = "Plans for stock 120.5 mm long, {width_mm.units / 1000} mm wide and 1.5 mm {ending}"
 
     expect exit_code == 0 and stdout.starts_with("{plain}\n{title}\n")
     expect read_file("map.csv") == read_file("plain.csv")

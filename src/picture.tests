@@ -202,7 +202,14 @@ test "a full line of any one character ends on the page" {
 }
 
 test "the largest stock and the largest figures of a plan end on the page" {
-  stock = job.Stock { length_mm: 9999.999, width_mm: 9999.999, depth_mm: 9999.999, return_s: 3600 }
+  stock = job.Stock {
+    length_mm: 9999.999,
+    width_mm: 9999.999,
+    depth_mm: 9999.999,
+    return_s: 3600,
+    zigzag: each(false, true),
+  }
+
   plan = Plan {
     milling: :down,
     across: 10_000_000,

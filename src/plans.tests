@@ -19,7 +19,7 @@ test "a plan takes the quickest speed, and the slower of equals" {
   expect planned([4, 5, 9, 5, 4, 4, 5, 6])?.rpm == 1006
 }
 
-// Half the levels at a third of the feed only pays if it saves ten returns, and not one.
+// One level at 1000 rpm cuts for 100 s longer than two at 3000, and saves ten returns, or just one.
 test "a zigzag's speed is chosen by its own time" {
   var rows = rows_of([10, 5])
   rows[1].rpm = 3000

@@ -116,7 +116,8 @@ fn plans_title(stock: Stock) -> Text {
   length = stock.length_mm.text().without_trailing_zeros()
   width = stock.width_mm.text().without_trailing_zeros()
   depth = stock.depth_mm.text().without_trailing_zeros()
-  "Plans for stock {length} mm long, {width} mm wide and {depth} mm deep"
+  path = if stock.zigzag { ", in a zigzag" } else { "" }
+  "Plans for stock {length} mm long, {width} mm wide and {depth} mm deep{path}"
 }
 
 // Returns no lines if the job has no stock.
