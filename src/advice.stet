@@ -72,6 +72,8 @@ pub spec fn is_safe(
   rpm: Speed,
   depth: Millimetres,
 ) -> Bool {
+  opaque
+
   period = lobes.tooth_period(job.cutter.teeth, rpm)
   job.spindle.min_rpm <= rpm <= job.spindle.max_rpm
     and clears(solution.lobes, period, margin, depth.units)

@@ -112,6 +112,9 @@ fn cuts_both_ways(stock: Stock, width: Length) -> Bool { stock.zigzag and width 
 
 // On the way back the stock is on the cutter's other side, so up and down milling change places.
 fn way_back(job: Job) -> Job {
+  claim result.cut.milling != job.cut.milling
+  claim identical(with_cut(result, result.cut.width_mm, job.cut.milling), job)
+
   with_cut(job, job.cut.width_mm, if job.cut.milling is :up { :down } else { :up })
 }
 
@@ -124,11 +127,47 @@ fn stricter(a: Row, b: Row) -> Row {
 
 // Returns a map whose depths hold for every pass over the stock.
 fn rows_for_passes(job: Job, stock: Stock, margin: Percent, tolerance: Percent) -> List<Row> {
-  rows = advice.rows(job, advice.solve(job, tolerance), margin)
+  claim every row in result {
+    if row.advice is some(known) {
+      advice.is_safe(job, advice.solve(job, tolerance), margin, row.rpm, known.depth)
+    }
+  }
+
+  claim every row in result {
+    if cuts_both_ways(stock, job.cut.width_mm) and row.advice is some(known) {
+      back = way_back(job)
+      advice.is_safe(back, advice.solve(back, tolerance), margin, row.rpm, known.depth)
+    }
+  }
+
+  // Nothing is held back: each speed keeps its row from the map of a milling that's really cut.
+  claim if stock.zigzag and job.cut.width_mm < stock.width_mm {
+    there = advice.rows(job, advice.solve(job, tolerance), margin)
+    back = advice.rows(way_back(job), advice.solve(way_back(job), tolerance), margin)
+    result.size == there.size and every i, row in result { row == there[i] or row == back[i] }
+  } else {
+    result == advice.rows(job, advice.solve(job, tolerance), margin)
+  }
+
+  solution = advice.solve(job, tolerance)
+  rows = advice.rows(job, solution, margin)
   if not cuts_both_ways(stock, job.cut.width_mm) { return rows }
 
   back = way_back(job)
-  back_rows = advice.rows(back, advice.solve(back, tolerance), margin)
+  back_solution = advice.solve(back, tolerance)
+  back_rows = advice.rows(back, back_solution, margin)
+  prove every i, row in rows {
+    if stricter(row, back_rows[i]).advice is some(known) {
+      advice.is_safe(job, solution, margin, row.rpm, known.depth)
+        and advice.is_safe(back, back_solution, margin, row.rpm, known.depth)
+    }
+  } by {
+    spec depth = row.advice?.depth else 0
+    spec back_depth = back_rows[i].advice?.depth else 0
+    advice.shallower_is_safe(job, solution, margin, row.rpm, depth, back_depth)
+    advice.shallower_is_safe(back, back_solution, margin, row.rpm, back_depth, depth)
+  }
+
   List.filled_by(rows.size, i => stricter(rows[i], back_rows[i]))
 }
 
@@ -141,18 +180,37 @@ fn plan_cut(job: Job, stock: Stock, margin: Percent, tolerance: Percent) -> Plan
       and advice.is_safe(job, advice.solve(job, tolerance), margin, plan.rpm, plan.depth)
   }
 
-  claim every row in advice.rows(job, advice.solve(job, tolerance), margin) {
+  claim if result is some(plan) and stock.zigzag and plan.across > 1 {
+    back = way_back(job)
+    advice.is_safe(back, advice.solve(back, tolerance), margin, plan.rpm, plan.depth)
+  }
+
+  claim every row in rows_for_passes(job, stock, margin, tolerance) {
     if plan_at(job, stock, row) is some(other) { result is some(plan) and plan.time <= other.time }
   }
 
-  spec solution = advice.solve(job, tolerance)
   rows = rows_for_passes(job, stock, margin, tolerance)
   plan = try quickest(job, stock, rows)
-  prove every row in rows {
-    if follows(plan, job, row) { advice.is_safe(job, solution, margin, plan.rpm, plan.depth) }
-  } by {
-    advice.shallower_is_safe(job, solution, margin, row.rpm, row.advice?.depth else 0, plan.depth)
-  }
+
+  // The plan is no deeper than its row, so it's safe wherever that is.
+  spec allowed = rows.first_where(row => follows(plan, job, row))?.advice?.depth else 0
+  spec back = way_back(job)
+  proof advice.shallower_is_safe(
+    job,
+    advice.solve(job, tolerance),
+    margin,
+    plan.rpm,
+    allowed,
+    plan.depth,
+  )
+  proof advice.shallower_is_safe(
+    back,
+    advice.solve(back, tolerance),
+    margin,
+    plan.rpm,
+    allowed,
+    plan.depth,
+  )
 
   plan
 }
@@ -194,6 +252,14 @@ pub fn best(job: Job, margin: Percent, tolerance: Percent, count: picks.Count) -
     advice.is_safe(own, advice.solve(own, tolerance), margin, plan.rpm, plan.depth)
   }
 
+  // A zigzag's second pass across keeps them too, in the other milling.
+  claim every plan in result {
+    if job.stock is some(stock) and stock.zigzag and plan.across > 1 {
+      back = way_back(with_cut(job, plan.width, plan.milling))
+      advice.is_safe(back, advice.solve(back, tolerance), margin, plan.rpm, plan.depth)
+    }
+  }
+
   // Its feed and its time are those of its own speed and passes.
   claim every plan in result {
     plan.feed == timing.whole_feed(with_cut(job, plan.width, plan.milling), plan.rpm)
@@ -205,7 +271,7 @@ pub fn best(job: Job, margin: Percent, tolerance: Percent, count: picks.Count) -
   claim if job.stock is some(stock) {
     every cut in cuts_to_try(job, stock) {
       tried = with_cut(job, cut.0, cut.1)
-      every row in advice.rows(tried, advice.solve(tried, tolerance), margin) {
+      every row in rows_for_passes(tried, stock, margin, tolerance) {
         if plan_at(tried, stock, row) is some(other) {
           result.size > 0 and result[0].time <= other.time
         }

@@ -53,6 +53,19 @@ pub fn time(stock: Stock, across: PassCount, levels: PassCount, rate: FeedRate) 
   Time { ms: total / rate, ticks: total % rate * ticks_per_ms / rate }
 }
 
+// A zigzag saves only the returns within a level, and none of the cutting.
+pub proof fn zigzag_saves_only_returns(
+  stock: Stock,
+  across: PassCount,
+  levels: PassCount,
+  rate: FeedRate,
+) {
+  claim if across == 1 or stock.return_s == 0 {
+    time(Stock { ..stock, zigzag: true }, across, levels, rate)
+      == time(Stock { ..stock, zigzag: false }, across, levels, rate)
+  }
+}
+
 pub proof fn compares_exactly(
   stock: Stock,
   a_across: PassCount,
