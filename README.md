@@ -67,7 +67,7 @@ Start from [examples/aluminium.json](examples/aluminium.json).
 | `cut` | `milling` (`up` or `down`), `width_mm` and `feed_per_tooth_mm`. |
 | `spindle` | `min_rpm`, `max_rpm`, a `torque_curve` of `rpm` and `torque_nm` that spans them, and optionally `max_power_kw`. |
 | `sweep` | Optional. `from_hz` and `to_hz` bound the chatter frequencies at which the modes are trusted. Without it, all are swept. |
-| `stock` | Optional. A block to clear: `length_mm` (along the feed), `width_mm` and `depth_mm`. It may have 1 to 20 `widths_mm` and a list of `millings` to try in place of the cut's own, and `return_s`, the seconds lost after every pass (0 by default, up to 3600). |
+| `stock` | Optional. A block to clear: `length_mm` (along the feed), `width_mm` and `depth_mm`. It may have 1 to 20 `widths_mm` and a list of `millings` to try in place of the cut's own, `return_s`, the seconds lost on each return (0 by default, up to 3600), and `zigzag` (`true`, or `false` by default). |
 
 **Enter the point where the torque starts to fall** in `torque_curve`. Between two points, the command
 draws one straight line in torque and one in power, and takes the lower. The power at 0 rpm is zero,
@@ -120,6 +120,33 @@ entering the stock.**
 
 Each width and milling needs a map of its own, so trying 40 takes the command about 40 times as long.
 
+## Zigzag
+
+With `"zigzag": true` in the stock, the cutter steps across at the end of a pass, and cuts the next
+one on its way back. It returns only after each level. The stock above then gives:
+
+```
+Plans for stock 200 mm long, 60 mm wide and 16 mm deep, in a zigzag
+   milling  across   width  levels  depth  speed    feed  time
+                        mm             mm    rpm  mm/min     s
+1     down       8   7.500       2  8.000  18332    8249  25.3  interrupted
+2       up       8   7.500       2  8.000  18332    8249  25.3  interrupted
+3     down       5  12.000       3  5.334  17900    8055  25.4
+4       up       5  12.000       3  5.334  17900    8055  25.4
+5     down       4  15.000       4  4.000  18829    8473  26.7
+```
+
+The time is levels × (across × 60 × length ÷ feed + return) seconds. **It leaves out stepping across,**
+as well as acceleration and entering the stock.
+
+A plan's milling is that of its first pass. **The way back has the other milling,** whose lobes are
+different. So a plan takes the lower of the depths for up and down milling, at a speed that's known
+for both, and can be slower than cutting one way. A plan with one pass across is the same as without
+a zigzag.
+
+A plan that cuts both ways needs two maps, so it takes twice as long to work out. Its figures are the
+same whichever milling comes first.
+
 ## Interrupted cuts
 
 The averaged model leaves out the extra lobes that come from the force changing as each tooth
@@ -151,10 +178,14 @@ Proved, given the computed lobes, the speeds that each passes over, and the cut'
 - Each pick is one of those settings, and none of them removes more metal than the first pick. The
   picks are in order of the metal that they remove.
 - A plan's passes cover the stock's width and depth. Its pass keeps all of those limits, at a known
-  speed in the spindle's range, with the lobes and the torque of its own width and milling.
+  speed in the spindle's range, with the lobes and the torque of its own width and milling. In a
+  zigzag with two or more passes across, it keeps them in the other milling too. The other milling
+  holds no other plan back.
+- A plan's time counts every pass, and a return for each pass, or in a zigzag for each level.
 - No speed, with any plan's width and milling, gives a quicker plan than the first. Every width is
   tried with every milling, and there's a plan if any of them has a speed with a depth and a feed.
-  Plans are in order of time, and times compare exactly.
+  One that cuts both ways needs a depth in both millings. Plans are in order of time, and times
+  compare exactly.
 
 Proved, on the way from the options to the outputs:
 
@@ -189,8 +220,9 @@ The proofs stop there, and say nothing of a run that panics or never ends. The r
   lines, where the drawings put each column, and that no output overwrites the job.
 - That the picture shows the warning and the whole name, on drawn names. A line's width is checked
   against DejaVu Sans Bold, a wide font, with any character outside ASCII taken as square.
-- The line about the cutting speed, and that the picture shows the first plan under its picks.
+- The line about the cutting speed, the plans' title, and that the picture shows the first plan under
+  its picks.
 - The whole command, on drawn machines: the saved settings are tried for chatter, torque and power.
-  So are the plans, which are also compared with a plain search.
+  So are the plans, both ways in a zigzag, and they're also compared with a plain search.
 
 The job's ranges are checked as it's read.
