@@ -1,6 +1,7 @@
 #!/bin/sh
 # Makes the most plans that a job may ask for, on the largest stock and the widest range of speeds.
-# It takes about three minutes. Run it in an empty folder, with the built program as $PROGRAM.
+# It does that one way and in a zigzag, which takes about 13 minutes. Run it in an empty folder, with
+# the built program as $PROGRAM.
 set -e
 
 cat > job.json <<JOB
@@ -23,13 +24,17 @@ cat > job.json <<JOB
 }
 JOB
 
-"$PROGRAM" job.json --tolerance 0 --top 99 --svg map.svg > out
-grep -q 'Plans for stock' map.svg
+sed 's/"return_s"/"zigzag": true, &/' job.json > zigzag.json
 
-# Each plan clears the stock, keeps to the cutting speed, and is no quicker than the one before.
-awk '
-  $2 != "up" && $2 != "down" { next }
-  $3 * $4 < 10000 - 1e-6 || $5 * $6 < 10000 - 1e-6 || $7 > 795774 || $9 < time { print; bad = 1 }
-  { time = $9; plans++ }
-  END { exit bad || plans != 40 }
-' out
+for job in job.json zigzag.json; do
+  "$PROGRAM" "$job" --tolerance 0 --top 99 --svg map.svg > out
+  grep -q 'Plans for stock' map.svg
+
+  # Each plan clears the stock, keeps to the cutting speed, and is no quicker than the one before.
+  awk '
+    $2 != "up" && $2 != "down" { next }
+    $3 * $4 < 10000 - 1e-6 || $5 * $6 < 10000 - 1e-6 || $7 > 795774 || $9 < time { print; bad = 1 }
+    { time = $9; plans++ }
+    END { exit bad || plans != 40 }
+  ' out
+done
