@@ -163,42 +163,43 @@ rubbing at low speeds, so confirm those settings with a test cut as well.
 
 ## What's proved, and what's tested
 
-Proved, given the computed lobes, the speeds that each passes over, and the cut's torque per mm:
+The proofs start from the computed lobes, the speeds that each passes over, the cut's mean torque per
+mm of depth, and the feed in mm/min. **Working those out is only tested.** Given them, it's proved that:
 
 - A recommended depth lies below every lobe by the margin, including the lobes computed for
   frequency errors. It's within the torque curve, the rated power and the flutes, and is zero above
-  the cutting speed. A micrometre more would pass one of those limits. For the cutting speed, π is
-  rounded up at its 25th decimal.
-- The motor limit is the deepest cut that the torque curve and the rated power allow, however many
-  points the curve has. The chatter limit is the lowest lobe, and the tolerant limit is the lowest
-  once those for frequency errors are added.
+  the cutting speed. A micrometre more would pass one of those limits.
+- The motor limit is the deepest cut that the torque curve and the rated power allow. The chatter
+  limit is the lowest lobe, and the tolerant limit is the lowest once those for frequency errors are
+  added.
 - Every whole speed in the spindle's range is mapped, and no other.
 - A speed gets a depth only if its lowest lobe is from inside the sweep. It's unknown only if it has
   no lobe, or a lowest one from outside.
-- Each pick is one of those settings, and none of them removes more metal than the first pick. The
-  picks are in order of the metal that they remove.
-- A plan's passes cover the stock's width and depth. Its pass keeps all of those limits, at a known
-  speed in the spindle's range, with the lobes and the torque of its own width and milling. In a
-  zigzag with two or more passes across, it keeps them in the other milling too. The other milling
-  holds no other plan back.
+- Each pick is a speed with its recommended depth. The picks are in order of the metal that they
+  remove, taken as depth × speed, and no speed removes more than the first.
+- A plan's passes cover the stock's width and depth. They're at a known speed in the spindle's range,
+  and keep every limit on a recommended depth, for the plan's own width and milling.
+- In a zigzag, the passes on the way back keep those limits too, in the other milling. A plan with no
+  such pass is limited only by its own milling.
 - A plan's time counts every pass, and a return for each pass, or in a zigzag for each level.
-- No speed, with any plan's width and milling, gives a quicker plan than the first. Every width is
-  tried with every milling, and there's a plan if any of them has a speed with a depth and a feed.
-  One that cuts both ways needs a depth in both millings. Plans are in order of time, and times
-  compare exactly.
+- Every width, once the passes share the stock evenly, is tried with every milling at every speed.
+  None gives a quicker plan than the first, and the plans are in order of their exact times.
+- There's a plan if any of those tries has a recommended depth and a feed above zero. One that cuts
+  both ways needs such a depth in both millings.
 
 Proved, on the way from the options to the outputs:
 
-- The lobes are traced for the job that was read and the whole `--tolerance`, and none is dropped.
-  The map uses the `--margin` that was given, and each output is handed that map or its picks.
+- The lobes are worked out from the job that was read and the `--tolerance` that was given. The map
+  uses every lobe that was found, and the `--margin` that was given. The plans use the same job and
+  options.
+- Each output is handed that map, its picks or those plans. **What it then prints, draws or saves is
+  only tested,** apart from the next three points.
 - The report and the picture are handed the same heading, for the job that was read. The warning
   follows "Depths stay …" in it just when the cut was found to be interrupted.
-- The plans are made for the job that was read and the options that were given. The report's table
-  and the picture's lines are made from those plans.
-- The numbers in a speed's CSV cells read back as its own. It's marked `unknown` just when it is,
-  and then has no chatter limits and no recommended depth.
-- A column of a drawing promises no more than any speed that falls in it, and is unknown if one of
-  them is.
+- The CSV cells for a speed hold exactly its rpm, limits and depth. It's marked `unknown` just when it
+  is, and then has no chatter limits and no recommended depth.
+- The depths worked out for a drawing's column are no deeper than those of any speed in it, and are
+  unknown if one of them is.
 
 The proofs stop there, and say nothing of a run that panics or never ends. The rest is only tested:
 
@@ -213,11 +214,15 @@ The proofs stop there, and say nothing of a run that panics or never ends. The r
 - Whether a cut is interrupted, against a tooth stepped round a revolution, at the exact ties for
   drawn diameters, and at the nearest misses that a job can have.
 - Which hills are picked after the first, against a plain search.
-- Rounding a feed down and a plan's time up, which of equal speeds or plans comes first, and that
-  repeats count once.
-- That rounding π costs no allowed speed, at the nearest misses that a job can have.
+- That a pick's or a plan's feed is feed per tooth × teeth × rpm, rounded down.
+- That plans are listed only for the widths and millings that were asked for, each once, and that
+  none is missing after the first.
+- Rounding a plan's time up, and which of equal speeds or plans comes first.
+- That no speed within the cutting speed is refused, at the nearest misses that a job can have. The
+  proof rounds π up at its 25th decimal.
 - Reading the job and the options, the tables, the list of unknown speeds, the CSV's heading and
-  lines, where the drawings put each column, and that no output overwrites the job.
+  lines, that each output goes to its own file, and that none overwrites the job.
+- Where the drawings put each column, and how tall they draw it.
 - That the picture shows the warning and the whole name, on drawn names. A line's width is checked
   against DejaVu Sans Bold, a wide font, with any character outside ASCII taken as square.
 - The line about the cutting speed, the plans' title, and that the picture shows the first plan under
