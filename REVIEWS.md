@@ -35,3 +35,42 @@
 - 40 modes from 40 to 5,300 Hz, over a million speeds with 1,001 torque points: 194 s.
 - 40 zigzag plans: 16 s on the example, and 64 s with its frequencies divided by 20.
 - `--tolerance 99.99` on the example: 61 s, against 3 s at 50.
+
+## 2027-01-08, a second review, at 3a9237c
+
+**No bug found.** I looked where the first review didn't. Its four gaps are still open.
+
+### What I tried, on the built program
+- **Limits that are too low:** 200 jobs against a separate solver, with a grid of frequency errors.
+  Below a metre, the boundary was never 1% low. The tolerant limit was typically 1.5% low. The first
+  pick removed 5 to 10% less than it could in 9 jobs, and was within 5% in the rest.
+- **What's printed and drawn:** 1,000 jobs against their own CSV, some with one speed, a gear change
+  or a sweep. The hills picked, all 3,729 picks' figures (the feed in exact arithmetic), the chart's
+  cells and labels, and the picture's areas, curves and markers all matched. I had no way to render it.
+- **Changing one thing:** 100 jobs with their modes reversed, split in two or twice as stiff, a
+  shorter range, a larger tolerance, and speeds from 20 rpm. Each changed as it should, or not at all.
+- **The ticket's "same answers as before":** on 100 stocks with no zigzag, or `false`, the report, CSV
+  and picture were the same as from b0487af.
+- **Saving:** 200 runs sent a kill near their end, 50 pairs of runs onto the same files, pipes, and a
+  job replaced during a run. No file was torn. A run that's killed, raced or can't save its picture
+  can leave the CSV from one run beside the picture from another.
+- **Spellings:** a byte order mark, UTF-16, Latin-1, decimal commas, exponents, quoted numbers and
+  nulls. Each was read rightly or refused.
+
+### More gaps for the owner to decide
+5. **Leaving out `edge_n_per_mm` can overload the motor, with no remark.** It counts as 0, and the
+   margin doesn't apply to the motor. Without it, the example's first pick is 10.312 mm at 18274 rpm,
+   shown as 9.00 kW. With the material's 27 N/mm, that takes 12.2 kW from a 9 kW motor. Should the
+   report say that rubbing is left out, or should the motor have a margin too?
+6. **The torque at a tooth can be over twice the motor's.** NOTES.md limits only the mean. Give the
+   example 2 teeth. The first pick is 12.532 mm at 13666 rpm, shown as 5.16 Nm. A straight tooth peaks
+   at 14.7 Nm and the motor has 6.3, so the spindle's inertia has to supply the rest. Should the report
+   call its torque and power means?
+7. **With modes in one direction only, most picks can chatter on the real tool.** Keep only the
+   example's x modes. Four of the five picks are over the whole tool's boundary, such as 15.083 mm at
+   9219 rpm against 11.876. The report says that the tool is taken as rigid that way, but not that the
+   depths may be too deep. Should it?
+8. **A plan can be marked `interrupted` with nothing to say what that means.** Make the example's cut
+   16 mm wide, with a stock of 200 × 60 × 16 mm and `widths_mm` of [8]. The only plan has the mark, but
+   neither the report nor the picture advises a test cut, since that warning is for the job's own cut.
+   Should a marked plan bring the advice too?
