@@ -1,4 +1,5 @@
 // These tests run the real main on a simulated machine.
+import html
 import json
 import math { tau }
 import random
@@ -73,6 +74,30 @@ test "the report and the picture warn of just an interrupted cut, even with noth
     expect stdout.count(warning) == warnings
     expect stdout.count("off by up to 0%\n{warning}\n\n") == warnings
     expect read_file("map.svg")?.count(">{warning}</text>") == warnings
+  })
+}
+
+// Whether the report and the picture each have these whole lines, one straight after another.
+fn shown_in(source: Str, options: Str, lines: [Str]) -> (Bool, Bool) {
+  write_file("job.json", source)
+  CommandResult { exit_code, stdout, .. } = run_command("job.json --svg map.svg {options}")
+  expect exit_code == 0
+
+  wanted = "\n{lines.join("\n")}\n"
+  (stdout.contains(wanted), "{html.unescape(words_in_picture("map.svg"))}\n".contains(wanted))
+}
+
+const allowances = "Depths stay 20% below the lobes, with each frequency off by up to 2%"
+const motor_warning = "No edge force is given, so these depths may overload the motor"
+
+test "a job with no edge force is told that it may overload the motor" with scenarios {
+  (entry, is_warned) =
+    each(("", true), (`, "edge_n_per_mm": null`, true), (`, "edge_n_per_mm": 0`, false))
+
+  with_tool(() => {
+    source =
+      (read_file("job.json") else panic("it's given")).replace(`, "edge_n_per_mm": 27`, entry)
+    expect shown_in(source, "", [motor_warning, allowances]) == (is_warned, is_warned)
   })
 }
 
