@@ -69,7 +69,8 @@ fn drawn_cut(seed: u32) -> Job {
 
 test "a drawn cut's forces and load are the means over its teeth too" (seed: u32) {
   sample = drawn_cut(seed)
-  job.Material { tangential_n_per_mm2, radial_n_per_mm2, edge_n_per_mm, .. } = sample.material
+  job.Material { tangential_n_per_mm2, radial_n_per_mm2, .. } = sample.material
+  edge_n_per_mm = sample.material.edge_n_per_mm else panic("it's drawn")
   teeth = F64(sample.cutter.teeth)
 
   // The sums can be out by one step, where a tooth enters or leaves the work.

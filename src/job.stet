@@ -46,7 +46,7 @@ pub type CuttingSpeed = Thousandths where 0 < it <= 100_000, "must be above 0 an
 pub data Material {
   tangential_n_per_mm2: MainCoefficient,
   radial_n_per_mm2: Coefficient,
-  edge_n_per_mm: Coefficient = 0.0,  // The tangential rubbing force, which only adds torque.
+  edge_n_per_mm: Coefficient? = none,  // The tangential rubbing force, which only adds torque.
   max_speed_m_per_min: CuttingSpeed? = none,
 }
 

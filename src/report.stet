@@ -11,21 +11,26 @@ import ./units { Percent }
 import ./wear
 
 const most_ranges_listed = 4
-const warning = "The cut is interrupted, so lobes may be missing: confirm with a test cut"
+const cut_warning = "The cut is interrupted, so lobes may be missing: confirm with a test cut"
+const motor_warning = "No edge force is given, so these depths may overload the motor"
 const no_plan = "No plan can be recommended."
 
 // The lines above the map, in both the report and the picture.
 pub fn heading(job: Job, margin: Percent, tolerance: Percent) -> List<Text> {
+  // Each warning is there just when its risk is. The name is left out, since it can say anything.
+  spec after_name = if job.name is none { 0 } else { 1 }
+  claim result[after_name..].has(motor_warning) == (job.material.edge_n_per_mm is none)
+
   // The allowances come last, unless the cut is interrupted. Then the warning follows them.
   claim if forces.is_interrupted(job) {
-    result.last_items(2) == [describe_allowances(margin, tolerance), warning]
+    result.last_items(2) == [describe_allowances(margin, tolerance), cut_warning]
   } else {
     result.last_items(1) == [describe_allowances(margin, tolerance)]
   }
 
   var lines = describe_job(job)
   lines.push(describe_allowances(margin, tolerance))
-  if forces.is_interrupted(job) { lines.push(warning) }
+  if forces.is_interrupted(job) { lines.push(cut_warning) }
   lines
 }
 
