@@ -25,6 +25,9 @@
 13. A zigzag's time counts every pass, and one return for each level.
 14. A job with no `zigzag`, or with `false`, is planned one way: the other milling never limits a
     plan, and every pass has its return.
+15. The report and the picture each carry each warning that README.md lists just when its condition
+    is met, whole and overlapping nothing. No warning changes a limit, depth, pick, plan, CSV or exit
+    code.
 
 ## Other rules that a user would notice
 - A cut is interrupted when a tooth's arc, arccos(1 − 2 × width ÷ diameter), is less than the angle
@@ -36,6 +39,8 @@
   unchanged.
 - Between two points of the torque curve, the lower of the torque line and the power line holds,
   even from 0 rpm.
+- With no `edge_n_per_mm`, the torque leaves out rubbing. The warning of that comes just before
+  "Cutting speed stays …", or else just before "Depths stay …".
 - The motor's limit is on the mean torque over a revolution, measured at the tool.
 - The picks are the tops of the hills in removal rate. Two hills count as one unless the rate at a
   known speed between them is more than a tenth below both. Of equal rates, the slower speed wins.

@@ -75,6 +75,20 @@ so no speed up to the next point gets more torque than that point has. Without i
 rpm, the example would get 4.4 Nm all the way to 20,000 rpm. Up to 8,000 rpm the motor has 11 Nm, so
 that loses 60% of the depth that it could drive there.
 
+## Warnings
+
+Where the job can't settle a safer figure, the report and the picture each add a line. It changes no
+depth, pick or plan. Those in the heading appear even with nothing to recommend.
+
+| When | The line | The limit behind it |
+|-|-|-|
+| `edge_n_per_mm` is left out or `null`. Any number, even 0, brings no line. | No edge force is given, so these depths may overload the motor | The torque then leaves out rubbing, and the margin doesn't apply to the motor. Without its 27 N/mm, the example's first pick shows 9.00 kW, and takes 12.2. |
+| The job's own cut is interrupted. | The cut is interrupted, so lobes may be missing: confirm with a test cut | See [Interrupted cuts](#interrupted-cuts). |
+
+**Torque and power are means over a revolution,** both in the picks and in the motor's limit. A
+tooth's peak can be over twice as high, and no line says so. With 2 straight teeth, the example's
+first pick shows 5.16 Nm, and peaks at 14.7.
+
 ## Cutting speed
 
 With `"max_speed_m_per_min": 250` in the material, the example's report and picture say:

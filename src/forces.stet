@@ -62,7 +62,7 @@ pub fn load(job: Job) -> motor.Load {
   Engagement { entry, exit } = engagement(job)
   shearing =
     job.material.tangential_n_per_mm2 * job.cut.feed_per_tooth_mm * units.to_float(job.cut.width_mm)
-  edge_n_per_mm = job.material.edge_n_per_mm else 0.0
+  edge_n_per_mm = job.material.edge_n_per_mm else 0.0  // The heading warns if there's none.
   rubbing = edge_n_per_mm * (exit - entry) * units.to_float(job.cutter.diameter_mm) / 2.0
   newtons = F64(job.cutter.teeth) * (shearing + rubbing) / tau
   (newtons * 1000.0).ceil().to_int(1) else panic("a job's ranges keep its load within an Int")

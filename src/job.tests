@@ -62,6 +62,7 @@ test "each range is accepted up to the ends that its message gives, and no furth
     ("stiffness_n_per_um", "14", ["0.0001", "1e5"], ["0.00009", "100001"]),
     ("tangential_n_per_mm2", "796", ["1", "1e5"], ["0.99", "100001"]),
     ("radial_n_per_mm2", "169", ["0", "1e5"], ["-0.01", "100001"]),
+    ("edge_n_per_mm", "27", ["0", "1e5", "null"], ["-0.01", "100001"]),
     ("feed_per_tooth_mm", "0.15", ["0.00001", "100"], ["0.000009", "100.01"]),
   )
 

@@ -51,6 +51,8 @@ pub fn describe_job(job: Job) -> List<Text> {
     }
   }
 
+  if job.material.edge_n_per_mm is none { lines.push(motor_warning) }
+
   if job.material.max_speed_m_per_min is some(limit) {
     lines.push(
       "Cutting speed stays within {limit.text().without_trailing_zeros()} m/min, "
