@@ -101,6 +101,18 @@ test "a job with no edge force is told that it may overload the motor" with scen
   })
 }
 
+const rigid_warning = "If it isn't rigid, these depths may chatter"
+
+test "a job with no mode in one direction is told that it may chatter" with scenarios {
+  (missing, given) = each(("x", "y"), ("y", "x"))
+  with_tool(() => {
+    source =
+      (read_file("job.json") else panic("it's given")).replace("\"{missing}\"", "\"{given}\"")
+    rigid = "No mode is given along {missing}, so the tool is taken as rigid that way"
+    expect shown_in(source, "", [rigid, rigid_warning, allowances]) == (true, true)
+  })
+}
+
 test "a long name takes two lines in the picture, and one in the terminal" with scenarios {
   first = "Five-axis machining centre, HSK-A63 24,000 rpm electrospindle, 16 mm three-flute carbide"
   second = "end mill in a shrink-fit holder with 65 mm overhang, aluminium 7075-T6, roughing"
