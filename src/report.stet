@@ -13,6 +13,7 @@ import ./wear
 const most_ranges_listed = 4
 const cut_warning = "The cut is interrupted, so lobes may be missing: confirm with a test cut"
 const motor_warning = "No edge force is given, so these depths may overload the motor"
+const rigid_warning = "If it isn't rigid, these depths may chatter"
 const no_plan = "No plan can be recommended."
 
 // The lines above the map, in both the report and the picture.
@@ -20,6 +21,9 @@ pub fn heading(job: Job, margin: Percent, tolerance: Percent) -> List<Text> {
   // Each warning is there just when its risk is. The name is left out, since it can say anything.
   spec after_name = if job.name is none { 0 } else { 1 }
   claim result[after_name..].has(motor_warning) == (job.material.edge_n_per_mm is none)
+  claim result[after_name..].has(rigid_warning) == any direction in Direction.all {
+    every mode in job.modes { mode.direction != direction }
+  }
 
   // The allowances come last, unless the cut is interrupted. Then the warning follows them.
   claim if forces.is_interrupted(job) {
