@@ -53,7 +53,8 @@
   With no tolerance, a pick can be the last speed on the high side.
 - The limit under frequency errors errs low too, typically by 1 to 2%, and by more on a steep flank.
   Its lobes count even if they lie outside the sweep.
-- A direction with no mode is taken as rigid, and the report says so.
+- A direction with no mode is taken as rigid. The heading says so, and the warning that the depths
+  may chatter comes straight after.
 - A column of a drawing shows the worst of its speeds, and is unknown if any of them is. So a pick
   can stand above its column, or in an unknown one. The depth axis may cut off the lobes' tips.
 - The picture breaks a name, like any line of its heading, at spaces into lines that are each as full

@@ -82,6 +82,7 @@ depth, pick or plan. Those in the heading appear even with nothing to recommend.
 
 | When | The line | The limit behind it |
 |-|-|-|
+| No mode is given along x, or none along y. | If it isn't rigid, these depths may chatter | The tool is taken as rigid that way. With only the example's x modes, four of five picks are over the whole tool's boundary. |
 | `edge_n_per_mm` is left out or `null`. Any number, even 0, brings no line. | No edge force is given, so these depths may overload the motor | The torque then leaves out rubbing, and the margin doesn't apply to the motor. Without its 27 N/mm, the example's first pick shows 9.00 kW, and takes 12.2. |
 | The job's own cut is interrupted. | The cut is interrupted, so lobes may be missing: confirm with a test cut | See [Interrupted cuts](#interrupted-cuts). |
 

@@ -52,6 +52,7 @@ pub fn describe_job(job: Job) -> List<Text> {
   for direction in Direction.all {
     if not job.modes.any(mode => mode.direction == direction) {
       lines.push("No mode is given along {direction.name}, so the tool is taken as rigid that way")
+      lines.push(rigid_warning)
     }
   }
 

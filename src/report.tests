@@ -12,6 +12,7 @@ test "a job is described by its own numbers, and its name can't steer the termin
   expect lines[1..] == [
     "10 mm cutter, 1 tooth, up milling 2.5 mm wide, 0.08 mm per tooth",
     "No mode is given along y, so the tool is taken as rigid that way",
+    "If it isn't rigid, these depths may chatter",
     "No edge force is given, so these depths may overload the motor",
   ]
 }
@@ -27,6 +28,7 @@ test "the cutting speed comes just before the allowances, even outside the spind
   sample.material.max_speed_m_per_min = units.Thousandths.read(limit) else panic("it's a number")
   expect heading(sample, 20, 2)[1..] == [
     "No mode is given along y, so the tool is taken as rigid that way",
+    "If it isn't rigid, these depths may chatter",
     "No edge force is given, so these depths may overload the motor",
     "Cutting speed stays within {shown} rpm",
     "Depths stay 20% below the lobes, with each frequency off by up to 2%",

@@ -197,6 +197,7 @@ Depths stay 20% below the lobes, with each frequency off by up to 2%
 ----
 16 mm cutter, 1 tooth, down milling 16 mm wide, 0.15 mm per tooth
 No mode is given along y, so the tool is taken as rigid that way
+If it isn't rigid, these depths may chatter
 Depths stay 20% below the lobes, with each frequency off by up to 2%
 The cut is interrupted, so lobes may be missing: confirm with a test cut
 
