@@ -220,6 +220,29 @@ test "a stock adds its first plan to the picture, and changes nothing of the job
   })
 }
 
+// The example's speeds from 23,990 rpm, in a slot, with a stock of 200 × 60 mm.
+fn slot_with_stock(depth_mm: job.Length, widths_mm: job.Widths) -> job.Job {
+  var entered = samples.aluminium()
+  entered.spindle.min_rpm = 23_990
+  entered.cut.width_mm = 16
+  entered.stock = job.Stock { length_mm: 200, width_mm: 60, depth_mm, widths_mm, return_s: 3 }
+  entered
+}
+
+const plan_warning = "An interrupted plan's lobes may be missing: confirm with a test cut"
+
+// The slot isn't interrupted. Of the plans, only that for 12 mm isn't, and it's the quicker.
+test "a test cut is advised wherever a marked plan is shown" with scenarios {
+  with_tool(() => {
+    only_marked = json.encode(slot_with_stock(16, [8]))
+    expect shown_in(only_marked, "", [plan_warning]) == (true, true)
+
+    second_marked = json.encode(slot_with_stock(16, [4, 12]))
+    expect shown_in(second_marked, "--top 2", [plan_warning]) == (true, false)
+    expect shown_in(second_marked, "--top 1", [plan_warning]) == (false, false)
+  })
+}
+
 fn words_in_picture(name: Str) -> Text {
   drawn = read_file(name) else panic("it was saved")
   drawn.split('<').filter_map(element => element.strip_prefix("text ")?.cut('>').1).join("\n")
