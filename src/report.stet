@@ -14,6 +14,7 @@ const most_ranges_listed = 4
 const cut_warning = "The cut is interrupted, so lobes may be missing: confirm with a test cut"
 const motor_warning = "No edge force is given, so these depths may overload the motor"
 const rigid_warning = "If it isn't rigid, these depths may chatter"
+const plan_warning = "An interrupted plan's lobes may be missing: confirm with a test cut"
 const no_plan = "No plan can be recommended."
 
 // The lines above the map, in both the report and the picture.
@@ -134,6 +135,10 @@ fn plans_title(stock: Stock) -> Text {
 
 // Returns no lines if the job has no stock.
 pub fn list_plans(job: Job, planned: [Plan]) -> List<Text> {
+  claim every plan in planned {
+    if job.stock is not none and plan.is_interrupted { result.has(plan_warning) }
+  }
+
   stock = job.stock else return []
   if planned.is_empty() { return [plans_title(stock), no_plan] }
 
@@ -165,6 +170,9 @@ pub fn list_plans(job: Job, planned: [Plan]) -> List<Text> {
 
 // The lines under the picture's picks. A plan takes two, so that the largest figures fit.
 pub fn describe_first_plan(job: Job, planned: [Plan]) -> List<Text> {
+  claim result.has(plan_warning)
+    == (job.stock is not none and planned.first() is some(first) and first.is_interrupted)
+
   stock = job.stock else return []
   plan = planned.first() else return [plans_title(stock), no_plan]
   mark = if plan.is_interrupted { ", interrupted" } else { "" }
