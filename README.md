@@ -85,6 +85,7 @@ depth, pick or plan. Those in the heading appear even with nothing to recommend.
 | No mode is given along x, or none along y. | If it isn't rigid, these depths may chatter | The tool is taken as rigid that way. With only the example's x modes, four of five picks are over the whole tool's boundary. |
 | `edge_n_per_mm` is left out or `null`. Any number, even 0, brings no line. | No edge force is given, so these depths may overload the motor | The torque then leaves out rubbing, and the margin doesn't apply to the motor. Without its 27 N/mm, the example's first pick shows 9.00 kW, and takes 12.2. |
 | The job's own cut is interrupted. | The cut is interrupted, so lobes may be missing: confirm with a test cut | See [Interrupted cuts](#interrupted-cuts). |
+| A plan that's shown is marked `interrupted`: any within `--top` in the report, or the first in the picture. | An interrupted plan's lobes may be missing: confirm with a test cut | The same, for the plan's own width. |
 
 **Torque and power are means over a revolution,** both in the picks and in the motor's limit. A
 tooth's peak can be over twice as high, and no line says so. With 2 straight teeth, the example's
@@ -123,6 +124,7 @@ Plans for stock 200 mm long, 60 mm wide and 16 mm deep
 3     down       4  15.000       4  4.000  18954    8529  38.6
 4       up       4  15.000       4  4.000  18829    8473  38.7
 5     down       8   7.500       2  8.000  18423    8290  39.2  interrupted
+An interrupted plan's lobes may be missing: confirm with a test cut
 ```
 
 The first cuts 3 levels, each of 5 passes side by side. The passes share the stock evenly, so a width
@@ -149,6 +151,7 @@ Plans for stock 200 mm long, 60 mm wide and 16 mm deep, in a zigzag
 3     down       5  12.000       3  5.334  17900    8055  25.4
 4       up       5  12.000       3  5.334  17900    8055  25.4
 5     down       4  15.000       4  4.000  18829    8473  26.7
+An interrupted plan's lobes may be missing: confirm with a test cut
 ```
 
 The time is levels × (across × 60 × length ÷ feed + return) seconds. **It leaves out stepping across,**

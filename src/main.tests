@@ -84,7 +84,7 @@ fn shown_in(source: Str, options: Str, lines: [Str]) -> (Bool, Bool) {
   expect exit_code == 0
 
   wanted = "\n{lines.join("\n")}\n"
-  (stdout.contains(wanted), "{html.unescape(words_in_picture("map.svg"))}\n".contains(wanted))
+  (stdout.contains(wanted), "{words_in_picture("map.svg")}\n".contains(wanted))
 }
 
 const allowances = "Depths stay 20% below the lobes, with each frequency off by up to 2%"
@@ -189,6 +189,7 @@ test "a stock adds its first plan to the picture, and changes nothing of the job
       """
         down milling, 1 across at 7.000 mm wide, 1 level at 1.500 mm deep
         24000 rpm, 10800 mm/min, 0.7 s, interrupted
+        {plan_warning}
         """,
     ),
     (job.Length(7), 2.0, "No plan can be recommended."),
@@ -245,7 +246,8 @@ test "a test cut is advised wherever a marked plan is shown" with scenarios {
 
 fn words_in_picture(name: Str) -> Text {
   drawn = read_file(name) else panic("it was saved")
-  drawn.split('<').filter_map(element => element.strip_prefix("text ")?.cut('>').1).join("\n")
+  texts = drawn.split('<').filter_map(element => element.strip_prefix("text ")?.cut('>').1)
+  html.unescape(texts.join("\n"))
 }
 
 test "the heading and every output follow the options" with scenarios {
@@ -469,8 +471,13 @@ test "the plans are those of a plain search, and don't chatter, stall, bury or b
     if expected.is_empty() {
       expect lines[1..] == ["No plan can be recommended."]
     } else {
-      expect lines[3..].map(line => line.words().list()[1..].join(" "))
+      end = 3 + expected.size
+      expect lines[3..end].map(line => line.words().list()[1..].join(" "))
         == expected.map(way => way.line)
+
+      var warnings = List<Str>()
+      if expected.any(way => way.line.ends_with("interrupted")) { warnings.push(plan_warning) }
+      expect lines[end..] == warnings
     }
   })
 }

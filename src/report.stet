@@ -133,6 +133,13 @@ fn plans_title(stock: Stock) -> Text {
   "Plans for stock {length} mm long, {width} mm wide and {depth} mm deep{path}"
 }
 
+// The lines that follow these plans, in both the report and the picture.
+fn warnings_after(shown: [Plan]) -> List<Text> {
+  var lines = List<Text>()
+  if shown.any(plan => plan.is_interrupted) { lines.push(plan_warning) }
+  lines
+}
+
 // Returns no lines if the job has no stock.
 pub fn list_plans(job: Job, planned: [Plan]) -> List<Text> {
   claim every plan in planned {
@@ -165,7 +172,7 @@ pub fn list_plans(job: Job, planned: [Plan]) -> List<Text> {
   }
 
   aligned = unicode.format_table(table, [:right; 9])
-  [plans_title(stock)] + aligned.lines().map(line => copy line)
+  [plans_title(stock)] + aligned.lines().map(line => copy line) + warnings_after(planned)
 }
 
 // The lines under the picture's picks. A plan takes two, so that the largest figures fit.
@@ -181,5 +188,5 @@ pub fn describe_first_plan(job: Job, planned: [Plan]) -> List<Text> {
     "{plan.milling.name} milling, {plan.across} across at {plan.width} mm wide, "
       + "{plan.levels} {if plan.levels == 1 { "level" } else { "levels" }} at {plan.depth} mm deep",
     "{plan.rpm} rpm, {plan.feed} mm/min, {plan.time.in_seconds()} s{mark}",
-  ]
+  ] + warnings_after([plan])
 }

@@ -43,6 +43,7 @@ Plans for stock 200 mm long, 60 mm wide and 16 mm deep
 3     down       4  15.000       4  4.000  18954    8529  38.6
 4       up       4  15.000       4  4.000  18829    8473  38.7
 5     down       8   7.500       2  8.000  18423    8290  39.2  interrupted
+An interrupted plan's lobes may be missing: confirm with a test cut
 ----
 16 mm cutter, 3 teeth, down milling 8 mm wide, 0.15 mm per tooth
 Depths stay 10% below the lobes, with each frequency off by up to 1%
@@ -82,6 +83,7 @@ Plans for stock 120.5 mm long, 50 mm wide and 25 mm deep
    milling  across  width  levels  depth  speed    feed  time
                        mm             mm    rpm  mm/min     s
 1     down       7  7.143       3  8.334  18476    8314  18.3  interrupted
+An interrupted plan's lobes may be missing: confirm with a test cut
 ----
 16 mm cutter, 4 teeth, down milling 8 mm wide, 0.08 mm per tooth
 Cutting speed stays within 250 m/min, or 4973 rpm
@@ -123,6 +125,7 @@ Plans for stock 200 mm long, 45 mm wide and 16 mm deep
 1     down      12   3.750       4  4.000   4579    1465  489.2  interrupted
 2     down       6   7.500       9  1.778   4600    1472  548.3  interrupted
 3     down       4  11.250      15  1.067   4588    1468  610.5
+An interrupted plan's lobes may be missing: confirm with a test cut
 ----
 16 mm cutter, 3 teeth, down milling 8 mm wide, 0.15 mm per tooth
 Cutting speed stays within 880.5 m/min, or 17516 rpm
@@ -204,6 +207,7 @@ Plans for stock 300 mm long, 30 mm wide and 0.5 mm deep
 2       up       2  15.000       1  0.500  23998   10799   3.9
 3     down       3  10.000       1  0.500  23998   10799   5.8  interrupted
 4       up       3  10.000       1  0.500  23998   10799   5.8  interrupted
+An interrupted plan's lobes may be missing: confirm with a test cut
 ----
 16 mm cutter, 3 teeth, down milling 8 mm wide, 0.15 mm per tooth
 Depths stay 20% below the lobes, with each frequency off by up to 2%
@@ -247,6 +251,7 @@ Plans for stock 200 mm long, 32 mm wide and 2 mm deep
                         mm             mm    rpm  mm/min     s
 1     down       2  16.000       2  1.000  24000   10800   4.5
 2     down       4   8.000       1  2.000  24000   10800   4.5  interrupted
+An interrupted plan's lobes may be missing: confirm with a test cut
 ----
 16 mm cutter, 4 teeth, down milling 8 mm wide, 0.08 mm per tooth
 Cutting speed stays within 150 m/min, or 2984 rpm
@@ -365,6 +370,7 @@ Plans for stock 200 mm long, 60 mm wide and 1 mm deep, in a zigzag
 3     down       5  12.000       1  1.000  24000   10800   8.1
 4       up       5  12.000       1  1.000  24000   10800   8.1
 5     down       8   7.500       1  1.000  24000   10800  11.4  interrupted
+An interrupted plan's lobes may be missing: confirm with a test cut
 ----
 16 mm cutter, 3 teeth, down milling 8 mm wide, 0.15 mm per tooth
 Depths stay 20% below the lobes, with each frequency off by up to 2%
@@ -403,6 +409,7 @@ Plans for stock 200 mm long, 16 mm wide and 18 mm deep, in a zigzag
 1     down       4   4.000       1  18.000  14207    6393   9.6  interrupted
 2     down       2   8.000       2   9.000  15449    6952  11.0  interrupted
 3     down       1  16.000       3   6.000  11587    5214  13.0
+An interrupted plan's lobes may be missing: confirm with a test cut
 ----
 16 mm cutter, 3 teeth, down milling 8 mm wide, 0.15 mm per tooth
 Depths stay 20% below the lobes, with each frequency off by up to 2%
@@ -441,6 +448,7 @@ Plans for stock 200 mm long, 16 mm wide and 18 mm deep
 1     down       1  16.000       3   6.000  11587    5214  13.0
 2     down       2   8.000       2   9.000  15449    6952  15.0  interrupted
 3     down       4   4.000       1  18.000  14207    6393  15.6  interrupted
+An interrupted plan's lobes may be missing: confirm with a test cut
 ----
 16 mm cutter, 4 teeth, down milling 8 mm wide, 0.08 mm per tooth
 Cutting speed stays within 250 m/min, or 4973 rpm
@@ -479,6 +487,7 @@ Plans for stock 200 mm long, 50 mm wide and 0.3 mm deep, in a zigzag
    milling  across  width  levels  depth  speed    feed  time
                        mm             mm    rpm  mm/min     s
 1     down       7  7.143       1  0.300   4972    1591  52.8  interrupted
+An interrupted plan's lobes may be missing: confirm with a test cut
 ----
 16 mm cutter, 3 teeth, down milling 8 mm wide, 0.15 mm per tooth
 Cutting speed stays within 100 m/min, or 1989 rpm
