@@ -244,6 +244,18 @@ test "a test cut is advised wherever a marked plan is shown" with scenarios {
   })
 }
 
+const reach_warning =
+  "The stock is deeper than the flutes: check that the shank and holder clear it"
+
+test "a plan for a stock that's deeper than the flutes is told to check the holder" with scenarios {
+  (depth_mm, is_warned) =
+    each((job.Length(200), true), (job.Length(20.001), true), (job.Length(20), false))
+  with_tool(() => {
+    source = json.encode(slot_with_stock(depth_mm, [12]))
+    expect shown_in(source, "", [reach_warning]) == (is_warned, is_warned)
+  })
+}
+
 fn words_in_picture(name: Str) -> Text {
   drawn = read_file(name) else panic("it was saved")
   texts = drawn.split('<').filter_map(element => element.strip_prefix("text ")?.cut('>').1)
