@@ -15,6 +15,10 @@ const cut_warning = "The cut is interrupted, so lobes may be missing: confirm wi
 const motor_warning = "No edge force is given, so these depths may overload the motor"
 const rigid_warning = "If it isn't rigid, these depths may chatter"
 const plan_warning = "An interrupted plan's lobes may be missing: confirm with a test cut"
+
+const reach_warning =
+  "The stock is deeper than the flutes: check that the shank and holder clear it"
+
 const no_plan = "No plan can be recommended."
 
 // The lines above the map, in both the report and the picture.
@@ -133,6 +137,10 @@ fn plans_title(stock: Stock) -> Text {
   "Plans for stock {length} mm long, {width} mm wide and {depth} mm deep{path}"
 }
 
+spec fn goes_below_flutes(job: Job) -> Bool {
+  job.stock is some(stock) and stock.depth_mm > job.cutter.flute_length_mm
+}
+
 // The lines that follow these plans, in both the report and the picture.
 fn warnings_after(shown: [Plan]) -> List<Text> {
   var lines = List<Text>()
@@ -145,6 +153,8 @@ pub fn list_plans(job: Job, planned: [Plan]) -> List<Text> {
   claim every plan in planned {
     if job.stock is not none and plan.is_interrupted { result.has(plan_warning) }
   }
+
+  claim if planned.size > 0 and goes_below_flutes(job) { result.last() == reach_warning }
 
   stock = job.stock else return []
   if planned.is_empty() { return [plans_title(stock), no_plan] }
@@ -179,6 +189,7 @@ pub fn list_plans(job: Job, planned: [Plan]) -> List<Text> {
 pub fn describe_first_plan(job: Job, planned: [Plan]) -> List<Text> {
   claim result.has(plan_warning)
     == (job.stock is not none and planned.first() is some(first) and first.is_interrupted)
+  claim result.has(reach_warning) == (planned.size > 0 and goes_below_flutes(job))
 
   stock = job.stock else return []
   plan = planned.first() else return [plans_title(stock), no_plan]
