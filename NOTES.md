@@ -87,6 +87,8 @@
   whose own cut is interrupted is marked so. With none, it says so, and exits with 0.
 - The advice to test an interrupted plan comes once, straight after the plans, whatever the heading
   says. An uninterrupted cut gets no advice to make a test cut.
+- The warning about the shank and holder ends the plans, after that advice. With no plan, there's
+  neither.
 - The picture shows the plans' title under its picks, and then the first plan or that there's none.
   The heading's warning, the chart, the picks and the CSV are those of the job's own cut.
 - The report names the first four ranges of unknown speeds, and the CSV has them all.

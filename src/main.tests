@@ -461,7 +461,8 @@ test "the plans are those of a plain search, and don't chatter, stall, bury or b
   m_per_turn = 0.008 * tau
   limit = (m_per_turn * F64(sample.spindle.min_rpm + rng.below(150))).floor()
   sample.material.max_speed_m_per_min = units.Thousandths.read("{limit}") else panic("it's whole")
-  sample.stock = drawn_stock(each(false, true), edit rng)
+  stock = drawn_stock(each(false, true), edit rng)
+  sample.stock = stock
   expected = searched_plans(sample, margin)
 
   for way in expected {
@@ -489,6 +490,7 @@ test "the plans are those of a plain search, and don't chatter, stall, bury or b
 
       var warnings = List<Str>()
       if expected.any(way => way.line.ends_with("interrupted")) { warnings.push(plan_warning) }
+      if sample.cutter.flute_length_mm < stock.depth_mm { warnings.push(reach_warning) }
       expect lines[end..] == warnings
     }
   })

@@ -223,7 +223,7 @@ test "the largest stock and the largest figures of a plan end on the page" {
   }
 
   lines = report.describe_first_plan(job.Job { ..samples.aluminium(), stock }, [plan])
-  expect lines.size == 4
+  expect lines.size == 5
     and lines.all(text => ends_on_page(Title { text, is_bold: true, size: 13 }))
 }
 

@@ -142,9 +142,10 @@ spec fn goes_below_flutes(job: Job) -> Bool {
 }
 
 // The lines that follow these plans, in both the report and the picture.
-fn warnings_after(shown: [Plan]) -> List<Text> {
+fn warnings_after(job: Job, stock: Stock, shown: [Plan]) -> List<Text> {
   var lines = List<Text>()
   if shown.any(plan => plan.is_interrupted) { lines.push(plan_warning) }
+  if stock.depth_mm > job.cutter.flute_length_mm { lines.push(reach_warning) }
   lines
 }
 
@@ -182,7 +183,8 @@ pub fn list_plans(job: Job, planned: [Plan]) -> List<Text> {
   }
 
   aligned = unicode.format_table(table, [:right; 9])
-  [plans_title(stock)] + aligned.lines().map(line => copy line) + warnings_after(planned)
+  listed = aligned.lines().map(line => copy line)
+  [plans_title(stock)] + listed + warnings_after(job, stock, planned)
 }
 
 // The lines under the picture's picks. A plan takes two, so that the largest figures fit.
@@ -199,5 +201,5 @@ pub fn describe_first_plan(job: Job, planned: [Plan]) -> List<Text> {
     "{plan.milling.name} milling, {plan.across} across at {plan.width} mm wide, "
       + "{plan.levels} {if plan.levels == 1 { "level" } else { "levels" }} at {plan.depth} mm deep",
     "{plan.rpm} rpm, {plan.feed} mm/min, {plan.time.in_seconds()} s{mark}",
-  ] + warnings_after([plan])
+  ] + warnings_after(job, stock, [plan])
 }

@@ -84,6 +84,7 @@ Plans for stock 120.5 mm long, 50 mm wide and 25 mm deep
                        mm             mm    rpm  mm/min     s
 1     down       7  7.143       3  8.334  18476    8314  18.3  interrupted
 An interrupted plan's lobes may be missing: confirm with a test cut
+The stock is deeper than the flutes: check that the shank and holder clear it
 ----
 16 mm cutter, 4 teeth, down milling 8 mm wide, 0.08 mm per tooth
 Cutting speed stays within 250 m/min, or 4973 rpm
