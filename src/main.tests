@@ -113,6 +113,17 @@ test "a job with no mode in one direction is told that it may chatter" with scen
   })
 }
 
+const tolerance_warning = "With no tolerance, a recommended speed may be 1 rpm from chatter"
+
+test "a job with no tolerance is told that it may be 1 rpm from chatter" with scenarios {
+  (tolerance, is_warned) = each(("0", true), ("0.00", true), ("0.01", false))
+  with_tool(() => {
+    source = read_file("job.json") else panic("it's given")
+    expect shown_in(source, "--tolerance {tolerance}", [warning, tolerance_warning])
+      == (is_warned, is_warned)
+  })
+}
+
 test "a long name takes two lines in the picture, and one in the terminal" with scenarios {
   first = "Five-axis machining centre, HSK-A63 24,000 rpm electrospindle, 16 mm three-flute carbide"
   second = "end mill in a shrink-fit holder with 65 mm overhang, aluminium 7075-T6, roughing"
