@@ -14,6 +14,7 @@ const most_ranges_listed = 4
 const cut_warning = "The cut is interrupted, so lobes may be missing: confirm with a test cut"
 const motor_warning = "No edge force is given, so these depths may overload the motor"
 const rigid_warning = "If it isn't rigid, these depths may chatter"
+const tolerance_warning = "With no tolerance, a recommended speed may be 1 rpm from chatter"
 const plan_warning = "An interrupted plan's lobes may be missing: confirm with a test cut"
 
 const reach_warning =
@@ -30,11 +31,18 @@ pub fn heading(job: Job, margin: Percent, tolerance: Percent) -> List<Text> {
     every mode in job.modes { mode.direction != direction }
   }
 
-  // The allowances come last, unless the cut is interrupted. Then the warning follows them.
-  claim if forces.is_interrupted(job) {
-    result.last_items(2) == [describe_allowances(margin, tolerance), cut_warning]
-  } else {
-    result.last_items(1) == [describe_allowances(margin, tolerance)]
+  claim result[after_name..].has(cut_warning) == forces.is_interrupted(job)
+  claim result[after_name..].has(tolerance_warning) == (tolerance == 0)
+
+  // Only those last two come after the allowances, and in that order.
+  claim {
+    allowances = describe_allowances(margin, tolerance)
+    match (forces.is_interrupted(job), tolerance == 0) {
+      (false, false) => result.last_items(1) == [allowances]
+      (true, false) => result.last_items(2) == [allowances, cut_warning]
+      (false, true) => result.last_items(2) == [allowances, tolerance_warning]
+      (true, true) => result.last_items(3) == [allowances, cut_warning, tolerance_warning]
+    }
   }
 
   var lines = describe_job(job)
