@@ -50,7 +50,8 @@
 - The boundary errs low, by up to about 0.6%. Above a metre it may err lower, and a speed with no
   lobe under a kilometre is unknown.
 - Where a lobe turns back, the boundary jumps. The low side of the jump may reach a few rpm too far.
-  With no tolerance, a pick can be the last speed on the high side.
+  With no tolerance, a pick can be the last speed on the high side. The warning of that ends the
+  heading, after any of an interrupted cut.
 - The limit under frequency errors errs low too, typically by 1 to 2%, and by more on a steep flank.
   Its lobes count even if they lie outside the sweep.
 - A direction with no mode is taken as rigid. The heading says so, and the warning that the depths

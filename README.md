@@ -85,8 +85,12 @@ depth, pick or plan. Those in the heading appear even with nothing to recommend.
 | No mode is given along x, or none along y. | If it isn't rigid, these depths may chatter | The tool is taken as rigid that way. With only the example's x modes, four of five picks are over the whole tool's boundary. |
 | `edge_n_per_mm` is left out or `null`. Any number, even 0, brings no line. | No edge force is given, so these depths may overload the motor | The torque then leaves out rubbing, and the margin doesn't apply to the motor. Without its 27 N/mm, the example's first pick shows 9.00 kW, and takes 12.2. |
 | The job's own cut is interrupted. | The cut is interrupted, so lobes may be missing: confirm with a test cut | See [Interrupted cuts](#interrupted-cuts). |
+| `--tolerance` is exactly 0. | With no tolerance, a recommended speed may be 1 rpm from chatter | The boundary can halve from one speed to the next. The margin only takes off depth, and doesn't keep a speed back from such a drop. |
 | A plan that's shown is marked `interrupted`: any within `--top` in the report, or the first in the picture. | An interrupted plan's lobes may be missing: confirm with a test cut | The same, for the plan's own width. |
 | There's a plan, and the stock is deeper than the flutes, by however little. | The stock is deeper than the flutes: check that the shank and holder clear it | Each level is within the flutes, but the job gives no reach or holder to check. A stock 200 mm deep is planned even with 20 mm flutes. |
+
+**A very small tolerance protects little, though it brings no line.** At 15,000 rpm, 0.01% allows for
+about 1.5 rpm.
 
 **Torque and power are means over a revolution,** both in the picks and in the motor's limit. A
 tooth's peak can be over twice as high, and no line says so. With 2 straight teeth, the example's

@@ -72,7 +72,7 @@ test "the report and the picture warn of just an interrupted cut, even with noth
 
     expect exit_code == 0 and stdout.contains("limited by") == has_picks
     expect stdout.count(warning) == warnings
-    expect stdout.count("off by up to 0%\n{warning}\n\n") == warnings
+    expect stdout.count("off by up to 0%\n{warning}\n{tolerance_warning}\n\n") == warnings
     expect read_file("map.svg")?.count(">{warning}</text>") == warnings
   })
 }

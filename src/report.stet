@@ -48,6 +48,7 @@ pub fn heading(job: Job, margin: Percent, tolerance: Percent) -> List<Text> {
   var lines = describe_job(job)
   lines.push(describe_allowances(margin, tolerance))
   if forces.is_interrupted(job) { lines.push(cut_warning) }
+  if tolerance == 0 { lines.push(tolerance_warning) }
   lines
 }
 
