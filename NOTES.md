@@ -1,10 +1,7 @@
 # Notes
 
 ## Open questions about the spec
-- **Is it intended that a zigzag can be shallower, and so slower, than cutting one way?** The way back
-  turns down milling into up, or up into down, and the two have different lobes. The ticket names only
-  the first pass's milling, but rules 1, 2, 5 and 11 are kept for every pass. So a zigzag may need
-  more levels or another speed, or have no plan.
+None.
 
 ## Rules that must always hold
 1. A recommended depth lies below every computed lobe by the margin that I chose.
@@ -20,7 +17,8 @@
 9. The picture shows the whole name, in order, in lines of at most 90 characters that overlap nothing.
 10. Nothing over the material's cutting speed is ever recommended.
 11. A plan clears the whole stock, and each pass keeps every rule for a recommended setting, at its
-    own width and milling. That includes a zigzag's passes on the way back.
+    own width and milling. That includes a zigzag's passes on the way back, so a zigzag may be
+    shallower or slower than cutting one way, or have no plan. That needs no remark.
 12. No speed, with any width and milling tried, gives a quicker plan than the first.
 13. A zigzag's time counts every pass, and one return for each level.
 14. A job with no `zigzag`, or with `false`, is planned one way: the other milling never limits a

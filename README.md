@@ -164,8 +164,8 @@ as well as acceleration and entering the stock.
 
 A plan's milling is that of its first pass. **The way back has the other milling,** whose lobes are
 different. So a plan takes the lower of the depths for up and down milling, at a speed that's known
-for both, and can be slower than cutting one way. A plan with one pass across is the same as without
-a zigzag.
+for both. It can be shallower or slower than cutting one way, or there may be no plan, and the report
+makes no remark on that. A plan with one pass across is the same as without a zigzag.
 
 A plan that cuts both ways needs two maps, so it takes twice as long to work out. Its figures are the
 same whichever milling comes first.
