@@ -267,6 +267,56 @@ test "a plan for a stock that's deeper than the flutes is told to check the hold
   })
 }
 
+data Risks {
+  only_direction: job.Direction?,
+  has_no_edge_force: Bool,
+  is_narrow: Bool,
+  has_no_tolerance: Bool,
+  has_narrow_plan: Bool,
+  has_deep_stock: Bool,
+}
+
+fn job_with(risks: Risks) -> job.Job {
+  var entered = slot_with_stock(if risks.has_deep_stock { 20.001 } else { 20 }, [
+    if risks.has_narrow_plan { 8 } else { 12 },
+  ])
+  if risks.only_direction is some(only) { entered.modes.retain(mode => mode.direction == only) }
+  if risks.has_no_edge_force { entered.material.edge_n_per_mm = none }
+  if risks.is_narrow { entered.cut.width_mm = 8 }
+  entered
+}
+
+// A cutting speed of 1 m/min leaves nothing to recommend.
+test "any mix of risks brings just its warnings, whole and in order, to the report and the picture" (
+  risks: Risks,
+  is_too_fast: Bool,
+) with scenarios {
+  set_time_limit(120s)
+  var entered = job_with(risks)
+  if is_too_fast { entered.material.max_speed_m_per_min = 1 }
+
+  tolerance = if risks.has_no_tolerance { "0" } else { "0.01" }
+  lines: List<(Bool, Text)> = [
+    (risks.only_direction is not none, rigid_warning),
+    (risks.has_no_edge_force, motor_warning),
+    (is_too_fast, "Cutting speed stays within 1 m/min, or 19 rpm"),
+    (true, "Depths stay 20% below the lobes, with each frequency off by up to {tolerance}%"),
+    (risks.is_narrow, warning),
+    (risks.has_no_tolerance, tolerance_warning),
+    (risks.has_narrow_plan and not is_too_fast, plan_warning),
+    (risks.has_deep_stock and not is_too_fast, reach_warning),
+  ]
+
+  with_tool(() => {
+    write_file("job.json", json.encode(entered))
+    printed = run_command("job.json --tolerance {tolerance} --svg map.svg").stdout
+    for output in [printed, words_in_picture("map.svg")] {
+      expect output.lines().filter(line => lines.any(known => known.1 == line))
+        == lines.filter(((is_due, _)) => is_due).map(((_, line)) => line[..])
+    }
+  })
+}
+
 fn words_in_picture(name: Str) -> Text {
   drawn = read_file(name) else panic("it was saved")
   texts = drawn.split('<').filter_map(element => element.strip_prefix("text ")?.cut('>').1)

@@ -65,10 +65,14 @@ fn attribute(element: Str, name: Str) -> Int? {
 
 test "each line of text starts on the page, and clear of the others" {
   rows = rows_of(List.filled(20, 1))
-  var heading = List<Text>.filled(each(2..=5), "A job")
+  var heading = List<Text>.filled(each(2..=9), "A job")
   heading[0] += " with a long name".repeat(each(0, 10, 100))
-  drawn =
-    svg(heading, rows, rows[..each(0, 1, 5, 6, 11)], List<Text>.filled(each(0, 2, 3), "A plan"))
+  drawn = svg(
+    heading,
+    rows,
+    rows[..each(0, 1, 5, 6, 11)],
+    List<Text>.filled(each(0, 2, 3, 4, 5), "A plan"),
+  )
   page_height = attribute(drawn, "height") else panic("the page has a height")
   top = drawn.cut_text("translate(75 ").1?.cut(')').0.to_int() else panic("the plot has an origin")
 
