@@ -13,7 +13,7 @@ None.
 6. The boundary is the real one: in the averaged model, a cut under it is steady and a cut just over
    it chatters.
 7. No speed removes more metal than the first one on the list.
-8. The report and the picture both carry the warning just when the cut is interrupted.
+8. The report and the picture both warn of an interrupted cut just when the job's own cut is one.
 9. The picture shows the whole name, in order, in lines of at most 90 characters that overlap nothing.
 10. Nothing over the material's cutting speed is ever recommended.
 11. A plan clears the whole stock, and each pass keeps every rule for a recommended setting, at its
@@ -89,7 +89,7 @@ None.
 - The warning about the shank and holder ends the plans, after that advice. With no plan, there's
   neither.
 - The picture shows the plans' title under its picks, and then the first plan or that there's none.
-  The heading's warning, the chart, the picks and the CSV are those of the job's own cut.
+  The heading's warnings, the chart, the picks and the CSV are those of the job's own cut.
 - The report names the first four ranges of unknown speeds, and the CSV has them all.
 - A job with nothing to recommend says so, and exits with 0.
 - An unknown field in a job is refused. Lengths, torques, powers, the cutting speed and the return

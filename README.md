@@ -78,7 +78,8 @@ that loses 60% of the depth that it could drive there.
 ## Warnings
 
 Where the job can't settle a safer figure, the report and the picture each add a line. It changes no
-depth, pick or plan. Those in the heading appear even with nothing to recommend.
+depth, pick or plan. The first four are in the heading, even with nothing to recommend, and the last
+two follow the plans.
 
 | When | The line | The limit behind it |
 |-|-|-|
@@ -86,7 +87,7 @@ depth, pick or plan. Those in the heading appear even with nothing to recommend.
 | `edge_n_per_mm` is left out or `null`. Any number, even 0, brings no line. | No edge force is given, so these depths may overload the motor | The torque then leaves out rubbing, and the margin doesn't apply to the motor. Without its 27 N/mm, the example's first pick shows 9.00 kW, and takes 12.2. |
 | The job's own cut is interrupted. | The cut is interrupted, so lobes may be missing: confirm with a test cut | See [Interrupted cuts](#interrupted-cuts). |
 | `--tolerance` is exactly 0. | With no tolerance, a recommended speed may be 1 rpm from chatter | The boundary can halve from one speed to the next. The margin only takes off depth, and doesn't keep a speed back from such a drop. |
-| A plan that's shown is marked `interrupted`: any within `--top` in the report, or the first in the picture. | An interrupted plan's lobes may be missing: confirm with a test cut | The same, for the plan's own width. |
+| A plan that's shown is marked `interrupted`: any within `--top` in the report, or the first in the picture. | An interrupted plan's lobes may be missing: confirm with a test cut | As for the job's own cut, but at the plan's width. |
 | There's a plan, and the stock is deeper than the flutes, by however little. | The stock is deeper than the flutes: check that the shank and holder clear it | Each level is within the flutes, but the job gives no reach or holder to check. A stock 200 mm deep is planned even with 20 mm flutes. |
 
 **A very small tolerance protects little, though it brings no line.** At 15,000 rpm, 0.01% allows for
@@ -134,7 +135,7 @@ An interrupted plan's lobes may be missing: confirm with a test cut
 
 The first cuts 3 levels, each of 5 passes side by side. The passes share the stock evenly, so a width
 of 16 mm becomes 15. Each plan is at the quickest speed for its own width and milling, and is marked
-if that cut is interrupted. The heading's warning, the chart, the picks and the CSV are still those
+if that cut is interrupted. The heading's warnings, the chart, the picks and the CSV are still those
 of the job's own cut.
 
 The time is across × levels × (60 × length ÷ feed + return) seconds. **It leaves out acceleration and
@@ -216,9 +217,15 @@ Proved, on the way from the options to the outputs:
   uses every lobe that was found, and the `--margin` that was given. The plans use the same job and
   options.
 - Each output is handed that map, its picks or those plans. **What it then prints, draws or saves is
-  only tested,** apart from the next three points.
-- The report and the picture are handed the same heading, for the job that was read. The warning
-  follows "Depths stay …" in it just when the cut was found to be interrupted.
+  only tested,** apart from the next five points.
+- The report and the picture are handed the same heading, for the job that was read. It warns of a
+  missing mode, a missing edge force and no tolerance just when that's so, and of an interrupted cut
+  just when the cut was found to be one. Only the warnings of an interrupted cut and of no tolerance
+  follow "Depths stay …", in that order.
+- The lines for the picture's plan advise a test cut just when the first plan is marked. They warn of
+  the holder just when there's a plan and the stock is deeper than the flutes.
+- The lines for the report's plans never lack that advice when a listed plan is marked, or that
+  warning when it's due. That they have neither otherwise is only tested.
 - The CSV cells for a speed hold exactly its rpm, limits and depth. It's marked `unknown` just when it
   is, and then has no chatter limits and no recommended depth.
 - The depths worked out for a drawing's column are no deeper than those of any speed in it, and are
@@ -246,8 +253,10 @@ The proofs stop there, and say nothing of a run that panics or never ends. The r
 - Reading the job and the options, the tables, the list of unknown speeds, the CSV's heading and
   lines, that each output goes to its own file, and that none overwrites the job.
 - Where the drawings put each column, and how tall they draw it.
-- That the picture shows the warning and the whole name, on drawn names. A line's width is checked
-  against DejaVu Sans Bold, a wide font, with any character outside ASCII taken as square.
+- That the report and the picture show each warning once, whole and in its place, on drawn mixes of
+  them, and that no lines of the picture overlap.
+- That the picture shows the whole name, on drawn names. A line's width is checked against DejaVu
+  Sans Bold, a wide font, with any character outside ASCII taken as square.
 - The line about the cutting speed, the plans' title, and that the picture shows the first plan under
   its picks.
 - The whole command, on drawn machines: the saved settings are tried for chatter, torque and power.
