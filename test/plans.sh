@@ -1,58 +1,106 @@
 #!/bin/sh
-# Compares reports that have a stock or a cutting speed with the owner's, which are in plans.txt.
+# Compares whole reports that have a stock or a cutting speed with the owner's.
 set -e
+. "$(dirname "$0")/helpers.sh"
 
-here=$(dirname "$0")
-
-# Reports on the example, without its name and after this edit by sed. Options follow.
-report() {
-  sed -e '/"name"/d' -e "$1" "$here/../examples/aluminium.json" > job.json
-  shift
-  "$PROGRAM" job.json "$@" && echo ----
+cut_steel() {
+  set_field cutter teeth 4
+  set_field material tangential_n_per_mm2 2000
+  set_field material radial_n_per_mm2 700
+  set_field material edge_n_per_mm 30
+  set_field cut feed_per_tooth_mm 0.08
 }
 
-# Prints the edit that adds a stock of this length, width and depth, with any other fields.
-stock() {
-  echo "s/\"cut\":/\"stock\": {\"length_mm\": $1, \"width_mm\": $2, \"depth_mm\": $3${4:+, $4}}, &/"
-}
+stiffen_modes_tenfold() { edit_job 's/"stiffness_n_per_um": [0-9]+/&0/g'; }
 
-speed() { echo "s/\"edge_n_per_mm\"/\"max_speed_m_per_min\": $1, &/"; }
+start_case each_width_and_milling_gives_a_plan
+add_stock 200 60 16
+add_field stock widths_mm '[8, 12, 16]'
+add_field stock millings '["up", "down"]'
+add_field stock return_s 1
+expect_report
 
-steel='s/"teeth": 3/"teeth": 4/; s/796/2000/; s/169/700/; s/: 27/: 30/; s/0\.15/0.08/'
-sweep='s/"cut":/"sweep": {"from_hz": 500, "to_hz": 1000}, &/'
-repeats='"widths_mm": [10, 16, 15], "millings": ["up", "down", "up"], "return_s": 0.25'
-stiff='s/"stiffness_n_per_um": [0-9]*/&0/'
-six='"widths_mm": [8, 12, 16], "millings": ["up", "down"]'
-three='"widths_mm": [16, 8, 4], "return_s": 2'
-zigzag='"zigzag": true'
+start_case plain_stock_takes_the_cut_and_the_options
+add_stock 120.5 50 25
+expect_report --margin 10 --tolerance 1 --top 2
 
-{
-  report "$(stock 200 60 16 '"widths_mm": [8, 12, 16], "millings": ["up", "down"], "return_s": 1')"
-  report "$(stock 120.5 50 25)" --margin 10 --tolerance 1 --top 2
-  report "$steel; $(speed 250); $(stock 200 45 16 '"widths_mm": [4, 8, 12], "return_s": 2')"
-  report "$(speed 880.5)" --top 3
-  report "/max_rpm/s/24000/23999/; $(stock 300 30 0.5 "$repeats")"
-  report "$sweep; $(stock 200 32 2 '"widths_mm": [8, 16]')" --top 2
-  report "$steel; $(speed 150); $(stock 200 60 16)"
+start_case cutting_speed_limits_the_plans
+cut_steel
+add_field material max_speed_m_per_min 250
+add_stock 200 45 16
+add_field stock widths_mm '[4, 8, 12]'
+add_field stock return_s 2
+expect_report
 
-  report "$(stock 200 60 16 "$zigzag"', "widths_mm": [12], "return_s": 1')" --top 1
-  report "$(stock 200 60 1 "$zigzag, $six"', "return_s": 2.5')" --top 5
-  report "$stiff; $(stock 200 16 18 "$three, $zigzag")" --top 3
-  report "$stiff; $(stock 200 16 18 "$three"', "zigzag": false')" --top 3
-  report "$steel; $(speed 250); $(stock 200 50 0.3 "$zigzag")" --top 1
-  report "$(speed 100); $(stock 200 60 16 "$zigzag"', "return_s": 1')"
-} > out
+start_case cutting_speed_limits_the_picks
+add_field material max_speed_m_per_min 880.5
+expect_report --top 3
 
-diff "$here/plans.txt" out
+start_case repeated_widths_and_millings_count_once
+set_field spindle max_rpm 23999
+add_stock 300 30 0.5
+add_field stock widths_mm '[10, 16, 15]'
+add_field stock millings '["up", "down", "up"]'
+add_field stock return_s 0.25
+expect_report
 
-# Checks that the example is refused after this edit, with these words.
-refused() {
-  code=0
-  report "$1" > out 2> err || code=$?
-  [ "$code" = 2 ]
-  [ ! -s out ]
-  grep -q "$2" err
-}
+start_case plans_skip_unknown_speeds
+add_sweep 500 1000
+add_stock 200 32 2
+add_field stock widths_mm '[8, 16]'
+expect_report --top 2
 
-refused "$(stock 200 10 16 '"widths_mm": [8, 16.001]')" 'wider than the cutter'
-refused "$(stock 200 60 16 '"zigzag": "sometimes"')" zigzag
+start_case no_plan_when_every_speed_is_too_fast
+cut_steel
+add_field material max_speed_m_per_min 150
+add_stock 200 60 16
+expect_report
+
+start_case zigzag_returns_once_for_each_level
+add_stock 200 60 16
+add_field stock widths_mm '[12]'
+add_field stock return_s 1
+add_field stock zigzag true
+expect_report --top 1
+
+start_case zigzag_with_each_width_and_milling
+add_stock 200 60 1
+add_field stock widths_mm '[8, 12, 16]'
+add_field stock millings '["up", "down"]'
+add_field stock return_s 2.5
+add_field stock zigzag true
+expect_report --top 5
+
+for zigzag in true false; do
+  start_case "stiff_tool_with_zigzag_$zigzag"
+  stiffen_modes_tenfold
+  add_stock 200 16 18
+  add_field stock widths_mm '[16, 8, 4]'
+  add_field stock return_s 2
+  add_field stock zigzag "$zigzag"
+  expect_report --top 3
+done
+
+start_case cutting_speed_limits_a_zigzag
+cut_steel
+add_field material max_speed_m_per_min 250
+add_stock 200 50 0.3
+add_field stock zigzag true
+expect_report --top 1
+
+start_case zigzag_with_no_plan_keeps_its_title
+add_field material max_speed_m_per_min 100
+add_stock 200 60 16
+add_field stock return_s 1
+add_field stock zigzag true
+expect_report
+
+start_case width_to_try_is_wider_than_the_cutter
+add_stock 200 10 16
+add_field stock widths_mm '[8, 16.001]'
+expect_refusal 2 'wider than the cutter'
+
+start_case zigzag_is_neither_true_nor_false
+add_stock 200 60 16
+add_field stock zigzag '"sometimes"'
+expect_refusal 2 zigzag
