@@ -95,6 +95,21 @@ add_field stock return_s 1
 add_field stock zigzag true
 expect_report
 
+start_case zigzag_is_limited_by_its_way_back
+set_field spindle min_rpm 24000
+add_stock 100 16 3
+add_field stock millings '["down", "up"]'
+add_field stock zigzag true
+expect_report
+
+start_case zigzag_has_no_plan_if_its_way_back_is_unknown
+set_field spindle min_rpm 14566
+set_field spindle max_rpm 14566
+add_sweep 500 1000
+add_stock 100 16 1
+add_field stock zigzag true
+expect_report
+
 start_case width_to_try_is_wider_than_the_cutter
 add_stock 200 10 16
 add_field stock widths_mm '[8, 16.001]'

@@ -45,3 +45,19 @@ name="$name end mill in a shrink-fit holder with 65 mm overhang, aluminium 7075-
 add_section name "\"$name\""
 add_sweep 10 20
 expect_report --svg map.svg
+
+start_case picks_after_the_ninth_are_stars
+set_field spindle min_rpm 1000
+set_field spindle max_rpm 6500
+expect_report --top 11 --tolerance 0.5
+
+start_case unknown_ranges_after_the_fourth_are_counted
+add_sweep 900 960
+expect_report --top 2
+
+start_case torque_curve_without_its_knee
+drop_field spindle max_power_kw
+first='{"rpm": 0, "torque_nm": 11}'
+after_knee='{"rpm": 20000, "torque_nm": 4.4}, {"rpm": 24000, "torque_nm": 3.2}'
+set_field spindle torque_curve "[$first, $after_knee]"
+expect_report --margin 0 --top 3

@@ -25,3 +25,16 @@ expect_text err 'no such file or folder'
 
 expect_exit 0 --help
 expect_text out usage
+
+start_case output_names_the_job
+cp job.json before.json
+expect_refusal 2 './job.json would overwrite the job' --csv ./job.json
+cmp before.json job.json || fail "the job was changed"
+
+start_case output_cannot_be_saved
+expect_refusal 3 nowhere --svg nowhere/map.svg
+
+start_case field_is_misspelled
+drop_field spindle max_power_kw
+add_field spindle max_power 9
+expect_refusal 2 "max_power isn't allowed here"
