@@ -1,5 +1,4 @@
 // These tests run the real main on a simulated machine.
-import html
 import json
 import math { tau }
 import random
@@ -319,8 +318,7 @@ test "any mix of risks brings just its warnings, whole and in order, to the repo
 
 fn words_in_picture(name: Str) -> Text {
   drawn = read_file(name) else panic("it was saved")
-  texts = drawn.split('<').filter_map(element => element.strip_prefix("text ")?.cut('>').1)
-  html.unescape(texts.join("\n"))
+  picture.texts_in(drawn).map(line => line.text).join("\n")
 }
 
 test "the heading and every output follow the options" with scenarios {

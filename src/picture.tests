@@ -63,6 +63,21 @@ fn attribute(element: Str, name: Str) -> Int? {
   element.cut_text(" {name}=\"").1?.cut('"').0.to_int()
 }
 
+// A text element, as a viewer would see it. Its position is from the plot's top left corner.
+pub data DrawnText { text: Text, x: Int, baseline: Int, is_bold: Bool, size: Int }
+
+// Reads back every text of a picture, in the order that they're drawn.
+pub fn texts_in(drawn: Str) -> List<DrawnText> {
+  page_size = attribute(drawn, "font-size") else panic("the page has a font")
+  drawn.split('<').filter(element => element.starts_with("text ")).map(element => DrawnText {
+    text: html.unescape(element.cut('>').1 else panic("a tag ends")),
+    x: attribute(element, "x") else 0,
+    baseline: attribute(element, "y") else panic("a text has a baseline"),
+    is_bold: attribute(element, "font-weight") == 700,
+    size: attribute(element, "font-size") else page_size,
+  })
+}
+
 test "each line of text starts on the page, and clear of the others" {
   rows = rows_of(List.filled(20, 1))
   var heading = List<Text>.filled(each(2..=9), "A job")
@@ -76,11 +91,7 @@ test "each line of text starts on the page, and clear of the others" {
   page_height = attribute(drawn, "height") else panic("the page has a height")
   top = drawn.cut_text("translate(75 ").1?.cut(')').0.to_int() else panic("the plot has an origin")
 
-  starts = drawn.split('<').filter(element => element.starts_with("text ")).map(element => {
-    y = attribute(element, "y") else panic("a text has a baseline")
-    (attribute(element, "x") else 0, top + y)
-  })
-
+  starts = texts_in(drawn).map(text => (text.x, top + text.baseline))
   for (x, y) in starts {
     expect -8 <= x < width and 13 <= y <= page_height - 4
     expect starts.count(other => (other.0 - x).abs() < 40 and (other.1 - y).abs() < 13) == 1
@@ -89,33 +100,22 @@ test "each line of text starts on the page, and clear of the others" {
 
 test "the footer is a full line under every other text, in order" {
   rows = rows_of(List.filled(20, 1))
-  texts = svg([], rows, rows[..each(0, 1, 5, 6, 11)], ["Plans", "None"])
-    .split('<')
-    .filter(element => element.starts_with("text "))
-    .map(element => (attribute(element, "y") else panic("a text has a baseline"), copy element))
-    .sorted()
+  drawn = svg([], rows, rows[..each(0, 1, 5, 6, 11)], ["Plans", "None"])
+  texts = texts_in(drawn).sorted_by(text => text.baseline)
 
   [above, title, last] = texts.last_items(3) else panic("the legend has more")
-  expect title.1.ends_with(">Plans") and last.1.ends_with(">None")
-  expect above.0 + 20 <= title.0 <= last.0 - 20
+  expect title.text == "Plans" and last.text == "None"
+  expect above.baseline + 20 <= title.baseline <= last.baseline - 20
 }
 
 data Title { text: Text, is_bold: Bool, size: Int }
 
 // Reads back the lines above the plot, from the top down.
 fn titles_of(heading: [Text]) -> List<Title> {
-  drawn = svg(heading, rows_of([1]), [])
-  page_size = attribute(drawn, "font-size") else panic("the page has a font")
-  drawn.split('<')
-    .filter(
-      element => element.starts_with("text ") and attribute(element, "y") is some(y) and y < 0
-    )
-    .sorted_by(element => attribute(element, "y") else panic("a text has a baseline"))
-    .map(element => Title {
-      text: html.unescape(element.cut('>').1 else panic("a tag ends")),
-      is_bold: attribute(element, "font-weight") == 700,
-      size: attribute(element, "font-size") else page_size,
-    })
+  texts_in(svg(heading, rows_of([1]), []))
+    .filter(line => line.baseline < 0)
+    .sorted_by(line => line.baseline)
+    .map(line => Title { text: line.text, is_bold: line.is_bold, size: line.size })
 }
 
 fn line_lengths(name: Str) -> List<Int> { titles_of([name]).map(line => line.text.char_count()) }
