@@ -9,14 +9,23 @@ import ./samples
 
 const warning = "The cut is interrupted, so lobes may be missing: confirm with a test cut"
 
-// The example has a narrower range of speeds here, to keep the tests quick.
-fn with_tool(scene: fn()) {
-  source = samples.aluminium_json.replace(`"min_rpm": 3000`, `"min_rpm": 23000`)
+// The example with a narrower range of speeds, to keep the tests quick.
+fn quick_job() -> job.Job {
+  var entered = samples.aluminium()
+  entered.spindle.min_rpm = 23_000
+  entered
+}
+
+// Runs the scene on a machine that has this job in job.json.
+fn with_job(entered: job.Job, scene: fn()) { with_job_text(json.encode(entered), scene) }
+
+// This is only for what a Job can't hold: a value out of range, or how a field is spelled.
+fn with_job_text(source: Str, scene: fn()) {
   scenarios.run(main, autostart: false, files: [("job.json", source)], scene)
 }
 
 test "the report begins with the job" with scenarios {
-  with_tool(() => {
+  with_job(quick_job(), () => {
     expect run_command("job.json").stdout.starts_with("""
       HSK-A63 24k spindle, 16 mm end mill, Al 7075
       16 mm cutter, 3 teeth, down milling 8 mm wide, 0.15 mm per tooth
@@ -26,8 +35,9 @@ test "the report begins with the job" with scenarios {
 }
 
 test "the picks are listed with what they ask of the machine" with scenarios {
-  with_tool(() => {
-    write_file("job.json", samples.aluminium_json.replace(`"min_rpm": 3000`, `"min_rpm": 24000`))
+  var entered = quick_job()
+  entered.spindle.min_rpm = 24_000
+  with_job(entered, () => {
     expect run_command("job.json --margin 50 --tolerance 0").stdout.ends_with("""
          speed  depth    feed  removal  torque  power  limited by
            rpm     mm  mm/min  cm³/min      Nm     kW
@@ -38,9 +48,7 @@ test "the picks are listed with what they ask of the machine" with scenarios {
 }
 
 test "speeds that the sweep didn't cover are listed, and not picked" with scenarios {
-  with_tool(() => {
-    source = read_file("job.json") else panic("it's given")
-    write_file("job.json", source.replace(`"cut":`, `"sweep": {"from_hz": 1, "to_hz": 2}, "cut":`))
+  with_job(job.Job { ..quick_job(), sweep: job.Sweep { from_hz: 1.0, to_hz: 2.0 } }, () => {
     expect run_command("job.json --tolerance 0").stdout.ends_with("""
       No speed has a depth that can be recommended.
 
@@ -52,7 +60,7 @@ test "speeds that the sweep didn't cover are listed, and not picked" with scenar
 }
 
 test "a direction with no mode is pointed out" with scenarios {
-  with_tool(() => {
+  with_job(quick_job(), () => {
     write_file("job.json", samples.aluminium_json.replace(`"y"`, `"x"`))
     expect run_command("job.json").stdout.contains("No mode is given along y")
   })
@@ -60,13 +68,11 @@ test "a direction with no mode is pointed out" with scenarios {
 
 test "the report and the picture warn of just an interrupted cut, even with nothing to recommend"
     with scenarios {
-  (width_mm, warnings) = each(("11.999", 1), ("12", 0))
-  (to_hz, has_picks) = each((9000, true), (2, false))
-  with_tool(() => {
-    source = (read_file("job.json") else panic("it's given"))
-      .replace(`"width_mm": 8`, `"width_mm": ` + width_mm)
-      .replace(`"cut":`, `"sweep": {"from_hz": 1, "to_hz": ` + "{to_hz}" + `}, "cut":`)
-    write_file("job.json", source)
+  (width_mm, warnings) = each((job.Length(11.999), 1), (job.Length(12), 0))
+  (to_hz, has_picks) = each((9000.0, true), (2.0, false))
+  var entered = job.Job { ..quick_job(), sweep: job.Sweep { from_hz: 1.0, to_hz } }
+  entered.cut.width_mm = width_mm
+  with_job(entered, () => {
     CommandResult { exit_code, stdout, .. } = run_command("job.json --tolerance 0 --svg map.svg")
 
     expect exit_code == 0 and stdout.contains("limited by") == has_picks
@@ -77,8 +83,7 @@ test "the report and the picture warn of just an interrupted cut, even with noth
 }
 
 // Whether the report and the picture each have these whole lines, one straight after another.
-fn shown_in(source: Str, options: Str, lines: [Str]) -> (Bool, Bool) {
-  write_file("job.json", source)
+fn shown_in(options: Str, lines: [Str]) -> (Bool, Bool) {
   CommandResult { exit_code, stdout, .. } = run_command("job.json --svg map.svg {options}")
   expect exit_code == 0
 
@@ -93,22 +98,21 @@ test "a job with no edge force is told that it may overload the motor" with scen
   (entry, is_warned) =
     each(("", true), (`, "edge_n_per_mm": null`, true), (`, "edge_n_per_mm": 0`, false))
 
-  with_tool(() => {
-    source =
-      (read_file("job.json") else panic("it's given")).replace(`, "edge_n_per_mm": 27`, entry)
-    expect shown_in(source, "", [motor_warning, allowances]) == (is_warned, is_warned)
+  with_job_text(json.encode(quick_job()).replace(`,"edge_n_per_mm":27`, entry), () => {
+    expect shown_in("", [motor_warning, allowances]) == (is_warned, is_warned)
   })
 }
 
 const rigid_warning = "If it isn't rigid, these depths may chatter"
 
 test "a job with no mode in one direction is told that it may chatter" with scenarios {
-  (missing, given) = each(("x", "y"), ("y", "x"))
-  with_tool(() => {
-    source =
-      (read_file("job.json") else panic("it's given")).replace("\"{missing}\"", "\"{given}\"")
+  (missing, given) = each(("x", job.Direction.y), ("y", job.Direction.x))
+  var entered = quick_job()
+  for edit mode in entered.modes { mode.direction = given }
+
+  with_job(entered, () => {
     rigid = "No mode is given along {missing}, so the tool is taken as rigid that way"
-    expect shown_in(source, "", [rigid, rigid_warning, allowances]) == (true, true)
+    expect shown_in("", [rigid, rigid_warning, allowances]) == (true, true)
   })
 }
 
@@ -116,9 +120,8 @@ const tolerance_warning = "With no tolerance, a recommended speed may be 1 rpm f
 
 test "a job with no tolerance is told that it may be 1 rpm from chatter" with scenarios {
   (tolerance, is_warned) = each(("0", true), ("0.00", true), ("0.01", false))
-  with_tool(() => {
-    source = read_file("job.json") else panic("it's given")
-    expect shown_in(source, "--tolerance {tolerance}", [warning, tolerance_warning])
+  with_job(quick_job(), () => {
+    expect shown_in("--tolerance {tolerance}", [warning, tolerance_warning])
       == (is_warned, is_warned)
   })
 }
@@ -126,9 +129,7 @@ test "a job with no tolerance is told that it may be 1 rpm from chatter" with sc
 test "a long name takes two lines in the picture, and one in the terminal" with scenarios {
   first = "Five-axis machining centre, HSK-A63 24,000 rpm electrospindle, 16 mm three-flute carbide"
   second = "end mill in a shrink-fit holder with 65 mm overhang, aluminium 7075-T6, roughing"
-  with_tool(() => {
-    entered = job.parse(read_file("job.json") else panic("it's given"))
-    write_file("job.json", json.encode(job.Job { ..entered, name: "{first} {second}" }))
+  with_job(job.Job { ..quick_job(), name: "{first} {second}" }, () => {
     printed = run_command("job.json --tolerance 0 --svg map.svg").stdout
     expect printed.starts_with("{first} {second}\n")
 
@@ -138,11 +139,10 @@ test "a long name takes two lines in the picture, and one in the terminal" with 
 }
 
 test "a job that's missing or wrong exits with 2" with scenarios {
-  with_tool(() => {
+  with_job_text(samples.aluminium_json.replace(`"teeth": 3`, `"teeth": 0`), () => {
     expect run_command("x")
       == CommandResult { exit_code: 2, stderr: "chatter-map: \"x\": no such file or folder\n" }
 
-    write_file("job.json", samples.aluminium_json.replace(`"teeth": 3`, `"teeth": 0`))
     expect run_command("job.json") == CommandResult {
       exit_code: 2,
       stderr: "chatter-map: job.json: \"cutter.teeth\": must be 1 to 1000\n",
@@ -151,7 +151,7 @@ test "a job that's missing or wrong exits with 2" with scenarios {
 }
 
 test "the CSV has a line for each speed" with scenarios {
-  with_tool(() => {
+  with_job(quick_job(), () => {
     expect run_command("job.json --margin 50 --tolerance 0 --csv map.csv").exit_code == 0
     saved = read_file("map.csv") else panic("it was saved")
     lines = saved.lines()
@@ -164,11 +164,10 @@ test "the CSV has a line for each speed" with scenarios {
 
 // The example's cutter reaches 1180 m/min at 23,475.4 rpm.
 test "every output keeps to the cutting speed" with scenarios {
-  with_tool(() => {
-    var entered = job.parse(read_file("job.json") else panic("it's given"))
-    entered.material.max_speed_m_per_min = 1180
-    entered.cutter.flute_length_mm = 1  // This makes the fastest speed the best.
-    write_file("job.json", json.encode(entered))
+  var entered = quick_job()
+  entered.material.max_speed_m_per_min = 1180
+  entered.cutter.flute_length_mm = 1  // This makes the fastest speed the best.
+  with_job(entered, () => {
     printed = run_command("job.json --tolerance 0 --csv map.csv --svg map.svg").stdout
 
     line = "Cutting speed stays within 1180 m/min, or 23475 rpm"
@@ -206,20 +205,11 @@ test "a stock adds its first plan to the picture, and changes nothing of the job
   )
 
   (zigzag, ending) = each((false, "deep"), (true, "deep, in a zigzag"))
-  with_tool(() => {
-    var entered = job.Job { ..samples.aluminium(), sweep: job.Sweep { from_hz: 1.0, to_hz } }
-    entered.spindle.min_rpm = 23_990
-    write_file("plain.json", json.encode(entered))
-    entered.stock = job.Stock {
-      length_mm: 120.5,
-      width_mm,
-      depth_mm: 1.5,
-      widths_mm: [2, 16],
-      zigzag,
-    }
-
-    write_file("job.json", json.encode(entered))
-
+  var no_stock = job.Job { ..quick_job(), sweep: job.Sweep { from_hz: 1.0, to_hz } }
+  no_stock.spindle.min_rpm = 23_990
+  stock = job.Stock { length_mm: 120.5, width_mm, depth_mm: 1.5, widths_mm: [2, 16], zigzag }
+  with_job(job.Job { ..no_stock, stock }, () => {
+    write_file("plain.json", json.encode(no_stock))
     plain = run_command("plain.json --tolerance 0 --csv plain.csv --svg plain.svg").stdout
     CommandResult { exit_code, stdout, .. } =
       run_command("job.json --tolerance 0 --csv map.csv --svg map.svg")
@@ -244,13 +234,11 @@ const plan_warning = "An interrupted plan's lobes may be missing: confirm with a
 
 // The slot isn't interrupted. Of the plans, only that for 12 mm isn't, and it's the quicker.
 test "a test cut is advised wherever a marked plan is shown" with scenarios {
-  with_tool(() => {
-    only_marked = json.encode(slot_with_stock(16, [8]))
-    expect shown_in(only_marked, "", [plan_warning]) == (true, true)
+  with_job(slot_with_stock(16, [8]), () => { expect shown_in("", [plan_warning]) == (true, true) })
 
-    second_marked = json.encode(slot_with_stock(16, [4, 12]))
-    expect shown_in(second_marked, "--top 2", [plan_warning]) == (true, false)
-    expect shown_in(second_marked, "--top 1", [plan_warning]) == (false, false)
+  with_job(slot_with_stock(16, [4, 12]), () => {
+    expect shown_in("--top 2", [plan_warning]) == (true, false)
+    expect shown_in("--top 1", [plan_warning]) == (false, false)
   })
 }
 
@@ -260,9 +248,8 @@ const reach_warning =
 test "a plan for a stock that's deeper than the flutes is told to check the holder" with scenarios {
   (depth_mm, is_warned) =
     each((job.Length(200), true), (job.Length(20.001), true), (job.Length(20), false))
-  with_tool(() => {
-    source = json.encode(slot_with_stock(depth_mm, [12]))
-    expect shown_in(source, "", [reach_warning]) == (is_warned, is_warned)
+  with_job(slot_with_stock(depth_mm, [12]), () => {
+    expect shown_in("", [reach_warning]) == (is_warned, is_warned)
   })
 }
 
@@ -306,8 +293,7 @@ test "any mix of risks brings just its warnings, whole and in order, to the repo
     (risks.has_deep_stock and not is_too_fast, reach_warning),
   ]
 
-  with_tool(() => {
-    write_file("job.json", json.encode(entered))
+  with_job(entered, () => {
     printed = run_command("job.json --tolerance {tolerance} --svg map.svg").stdout
     for output in [printed, words_in_picture("map.svg")] {
       expect output.lines().filter(line => lines.any(known => known.1 == line))
@@ -323,14 +309,11 @@ fn words_in_picture(name: Str) -> Text {
 
 test "the heading and every output follow the options" with scenarios {
   set_time_limit(120s)
-  with_tool(() => {
-    source = samples.aluminium_json
-      .replace(`"max_rpm": 24000`, `"max_rpm": 5000`)
-      .replace(`"cut":`, `"sweep": {"from_hz": 0, "to_hz": 950}, "cut":`)
-    write_file("job.json", source)
+  var entered = job.Job { ..samples.aluminium(), sweep: job.Sweep { from_hz: 0.0, to_hz: 950.0 } }
+  entered.spindle.max_rpm = 5000
+  with_job(entered, () => {
     printed = run_command("job.json --margin 12.5 --tolerance 3.25 --top 2 --csv a --svg b").stdout
 
-    entered = job.parse(source)
     rows = advice.rows(entered, advice.solve(entered, 3.25), 12.5)
     picked = picks.best(rows, 3)
     expect picked.size == 3 and rows.any(row => row.advice is none)
@@ -388,8 +371,7 @@ test "a saved setting doesn't chatter, stall the motor or bury the flutes" (seed
   sample = drawn_machine(seed, edit rng)
   (margin, tolerance) = (rng.below(60), rng.below(9))
 
-  with_tool(() => {
-    write_file("job.json", json.encode(sample))
+  with_job(sample, () => {
     printed = run_command("job.json --margin {margin} --tolerance {tolerance} --csv a").stdout
     rows = samples.read_csv(read_file("a") else panic("it was saved"))
     expect rows.map(row => row.rpm) == List.filled_by(100, i => sample.spindle.min_rpm + i)
@@ -536,8 +518,7 @@ test "the plans are those of a plain search, and don't chatter, stall, bury or b
     expect m_per_turn * F64(way.rpm) <= limit
   }
 
-  with_tool(() => {
-    write_file("job.json", json.encode(sample))
+  with_job(sample, () => {
     printed = run_command("job.json --margin {margin} --tolerance 0").stdout
     lines = printed.cut_text("\n\nPlans for stock").1?.lines() else panic("it has a title")
     if expected.is_empty() {
@@ -556,7 +537,7 @@ test "the plans are those of a plain search, and don't chatter, stall, bury or b
 }
 
 test "an output never replaces the job" with scenarios {
-  with_tool(() => {
+  with_job(quick_job(), () => {
     before = read_file("job.json")
     expect run_command("job.json {each("--csv", "--svg")} ./job.json")
       == CommandResult { exit_code: 2, stderr: "chatter-map: ./job.json would overwrite the job\n" }
@@ -565,7 +546,7 @@ test "an output never replaces the job" with scenarios {
 }
 
 test "the picture never replaces the CSV" with scenarios {
-  with_tool(() => {
+  with_job(quick_job(), () => {
     expect run_command("job.json --tolerance 0 --csv map --svg ./map")
       == CommandResult { exit_code: 2, stderr: "chatter-map: ./map would overwrite the CSV\n" }
     expect read_file("map")?.starts_with("rpm,") == true
@@ -573,7 +554,7 @@ test "the picture never replaces the CSV" with scenarios {
 }
 
 test "a picture isn't lost to a command that names it twice, and is refused" with scenarios {
-  with_tool(() => {
+  with_job(quick_job(), () => {
     write_file("map.svg", "<svg/>")
     expect run_command("job.json --tolerance 0 --csv map.svg --svg map.svg").exit_code == 2
     expect read_file("map.svg") == "<svg/>"
@@ -585,7 +566,7 @@ test "outputs are refused just if they clash, and then no file that was there ch
   set_time_limit(120s)
   names = ["job.json", "old", "other", "new"]
   (csv, svg) = (each(names), each(names))
-  with_tool(() => {
+  with_job(quick_job(), () => {
     write_file("old", "kept")
     write_file("other", "kept too")
     before = names[..3].map(name => read_file(name))
@@ -599,13 +580,13 @@ test "outputs are refused just if they clash, and then no file that was there ch
 }
 
 test "an output that can't be saved exits with 3" with scenarios {
-  with_tool(() => {
+  with_job(quick_job(), () => {
     expect run_command("job.json {each("--csv", "--svg")} nowhere/map").exit_code == 3
   })
 }
 
 test "an option out of range is refused" with scenarios {
-  with_tool(() => {
+  with_job(quick_job(), () => {
     option = each("--margin", "--tolerance")
     expect run_command("job.json {option} {each("100", "-1", "ten")}").exit_code == 2
     expect run_command("job.json --top 0").exit_code == 2
