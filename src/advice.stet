@@ -44,7 +44,7 @@ pub fn solve(job: Job, frequency_error: Percent) -> Solution {
   }
 }
 
-spec fn clears(computed: Boundary, period: F64, margin: Percent, micrometres: Int) -> Bool {
+spec fn is_under_lobes(computed: Boundary, period: F64, margin: Percent, micrometres: Int) -> Bool {
   every piece in computed.pieces {
     if piece.reaches(period) {
       micrometres * 10_000 <= piece.depth.units * (10_000 - margin.units)
@@ -76,8 +76,8 @@ pub spec fn is_safe(
 
   period = lobes.tooth_period(job.cutter.teeth, rpm)
   job.spindle.min_rpm <= rpm <= job.spindle.max_rpm
-    and clears(solution.lobes, period, margin, depth.units)
-    and clears(solution.shifted_lobes, period, margin, depth.units)
+    and is_under_lobes(solution.lobes, period, margin, depth.units)
+    and is_under_lobes(solution.shifted_lobes, period, margin, depth.units)
     and motor.can_drive(job.spindle, rpm, depth.units * solution.load)
     and depth <= job.cutter.flute_length_mm
     and (depth == 0 or wear.can_stand(job, rpm))
@@ -116,8 +116,8 @@ spec fn is_generous(job: Job, solution: Solution, margin: Percent, row: Row) -> 
     :motor => advice.depth == row.motor_limit
     :flutes => advice.depth == job.cutter.flute_length_mm
     :wear => not wear.can_stand(job, row.rpm)
-    :chatter => not clears(solution.lobes, period, margin, advice.depth.units + 1)
-      or not clears(solution.shifted_lobes, period, margin, advice.depth.units + 1)
+    :chatter => not is_under_lobes(solution.lobes, period, margin, advice.depth.units + 1)
+      or not is_under_lobes(solution.shifted_lobes, period, margin, advice.depth.units + 1)
   }
 }
 
@@ -131,10 +131,10 @@ spec fn has_true_limits(job: Job, solution: Solution, row: Row) -> Bool {
   motor.can_drive(job.spindle, row.rpm, row.motor_limit.units * solution.load)
     and not motor.can_drive(job.spindle, row.rpm, (row.motor_limit.units + 1) * solution.load)
     and if row.advice is some(Advice { chatter_limit, tolerant_limit, .. }) {
-      clears(solution.lobes, period, 0, chatter_limit.units)
+      is_under_lobes(solution.lobes, period, 0, chatter_limit.units)
         and has_lobe_at(solution.lobes, period, chatter_limit)
         and tolerant_limit <= chatter_limit
-        and clears(solution.shifted_lobes, period, 0, tolerant_limit.units)
+        and is_under_lobes(solution.shifted_lobes, period, 0, tolerant_limit.units)
         and (tolerant_limit == chatter_limit
           or has_lobe_at(solution.shifted_lobes, period, tolerant_limit))
     }

@@ -23,7 +23,7 @@ spec fn are_fewest(passes: Int, most: Thousandths, total: Length) -> Bool {
   (passes - 1) * most.units < total.units <= passes * most.units
 }
 
-spec fn clears(plan: Plan, stock: Stock) -> Bool {
+spec fn covers_stock(plan: Plan, stock: Stock) -> Bool {
   plan.across * plan.width.units >= stock.width_mm.units
     and plan.levels * plan.depth.units >= stock.depth_mm.units
 }
@@ -64,7 +64,7 @@ fn plan_at(job: Job, stock: Stock, row: Row) -> Plan? {
       and plan.is_interrupted == forces.is_interrupted(job)
   }
 
-  claim if result is some(plan) { clears(plan, stock) and follows(plan, job, row) }
+  claim if result is some(plan) { covers_stock(plan, stock) and follows(plan, job, row) }
 
   known = try row.advice
   if known.depth == 0 { return none }
@@ -174,7 +174,7 @@ fn rows_for_passes(job: Job, stock: Stock, margin: Percent, tolerance: Percent) 
 fn plan_cut(job: Job, stock: Stock, margin: Percent, tolerance: Percent) -> Plan? {
   claim if result is some(plan) {
     (plan.width, plan.milling) == (job.cut.width_mm, job.cut.milling)
-      and clears(plan, stock)
+      and covers_stock(plan, stock)
       and plan.feed == timing.whole_feed(job, plan.rpm)
       and plan.time == timing.time(stock, plan.across, plan.levels, plan.feed)
       and advice.is_safe(job, advice.solve(job, tolerance), margin, plan.rpm, plan.depth)
@@ -246,7 +246,7 @@ pub fn best(job: Job, margin: Percent, tolerance: Percent, count: picks.Count) -
   claim every i in 1..result.size { result[i - 1].time <= result[i].time }
 
   // Each plan clears the stock, and keeps the rules at its own width and milling.
-  claim every plan in result { job.stock is some(stock) and clears(plan, stock) }
+  claim every plan in result { job.stock is some(stock) and covers_stock(plan, stock) }
   claim every plan in result {
     own = with_cut(job, plan.width, plan.milling)
     advice.is_safe(own, advice.solve(own, tolerance), margin, plan.rpm, plan.depth)
