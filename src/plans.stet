@@ -28,18 +28,21 @@ spec fn covers_stock(plan: Plan, stock: Stock) -> Bool {
     and plan.levels * plan.depth.units >= stock.depth_mm.units
 }
 
+// A stock's width or depth, shared evenly among passes.
+data Split { passes: PassCount, share: Length }
+
 // Returns the fewest passes of at most `most` that cover `total`, and an even share for each.
-fn divide(total: Length, most: Thousandths) -> (PassCount, Length) {
+fn divide(total: Length, most: Thousandths) -> Split {
   require most > 0
 
-  claim are_fewest(result.0, most, total)
-  claim result.0 * (result.1.units - 1) < total.units <= result.0 * result.1.units
+  claim are_fewest(result.passes, most, total)
+  claim result.passes * (result.share.units - 1) < total.units <= result.passes * result.share.units
 
   // Rounding the share up never makes a pass too large, or leaves the last with nothing to cut.
-  claim result.1 <= most and are_fewest(result.0, result.1, total)
+  claim result.share <= most and are_fewest(result.passes, result.share, total)
 
   passes = total.units.ceil_div(most.units)
-  (passes, Thousandths.units(total.units.ceil_div(passes)))
+  Split { passes, share: Thousandths.units(total.units.ceil_div(passes)) }
 }
 
 // The plan makes the job's cut at this row's speed, and no deeper than the row recommends.
@@ -72,8 +75,8 @@ fn plan_at(job: Job, stock: Stock, row: Row) -> Plan? {
   feed = timing.whole_feed(job, row.rpm)
   if feed == 0 { return none }
 
-  across = divide(stock.width_mm, job.cut.width_mm).0
-  (levels, depth) = divide(stock.depth_mm, known.depth)
+  across = divide(stock.width_mm, job.cut.width_mm).passes
+  Split { passes: levels, share: depth } = divide(stock.depth_mm, known.depth)
   Plan {
     milling: job.cut.milling,
     across,
@@ -215,18 +218,21 @@ fn plan_cut(job: Job, stock: Stock, margin: Percent, tolerance: Percent) -> Plan
   plan
 }
 
-// Returns the width and the milling of each plan, without repeats.
-fn cuts_to_try(job: Job, stock: Stock) -> List<(Length, Milling)> {
+// All that a plan changes of the job's own cut.
+data TriedCut { width: Length, milling: Milling }
+
+// Returns the cut of each plan, without repeats.
+fn cuts_to_try(job: Job, stock: Stock) -> List<TriedCut> {
   claim every width in stock.widths_mm else [job.cut.width_mm] {
     every milling in stock.millings else [job.cut.milling] {
-      result.has((divide(stock.width_mm, width).1, milling))
+      result.has(TriedCut { width: divide(stock.width_mm, width).share, milling })
     }
   }
 
-  var cuts = List<(Length, Milling)>()
+  var cuts = List<TriedCut>()
   for width in stock.widths_mm else [job.cut.width_mm] {
     for milling in stock.millings else [job.cut.milling] {
-      cuts.push_unique((divide(stock.width_mm, width).1, milling))
+      cuts.push_unique(TriedCut { width: divide(stock.width_mm, width).share, milling })
     }
   }
 
@@ -270,7 +276,7 @@ pub fn best(job: Job, margin: Percent, tolerance: Percent, count: picks.Count) -
   // No speed, with any width and milling tried, gives a quicker plan than the first.
   claim if job.stock is some(stock) {
     every cut in cuts_to_try(job, stock) {
-      tried = with_cut(job, cut.0, cut.1)
+      tried = with_cut(job, cut.width, cut.milling)
       every row in rows_for_passes(tried, stock, margin, tolerance) {
         if plan_at(tried, stock, row) is some(other) {
           result.size > 0 and result[0].time <= other.time
@@ -280,8 +286,8 @@ pub fn best(job: Job, margin: Percent, tolerance: Percent, count: picks.Count) -
   }
 
   stock = job.stock else return []
-  var found = cuts_to_try(job, stock).filter_map(((width, milling)) => {
-    plan_cut(with_cut(job, width, milling), stock, margin, tolerance)
+  var found = cuts_to_try(job, stock).filter_map(cut => {
+    plan_cut(with_cut(job, cut.width, cut.milling), stock, margin, tolerance)
   })
 
   found.sort_by(plan => (plan.time, -plan.width.units, plan.milling is :up))
