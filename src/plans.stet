@@ -4,7 +4,7 @@ import ./forces
 import ./job { Cut, Job, Length, Milling, Stock }
 import ./picks
 import ./timing { FeedRate, PassCount, Time }
-import ./units { Percent, Speed, Thousandths }
+import ./units { Millimetres, Percent, Speed, Thousandths }
 
 // The stock is cut in `levels` layers, each of `across` passes side by side.
 pub data Plan {
@@ -121,6 +121,17 @@ fn way_back(job: Job) -> Job {
   with_cut(job, job.cut.width_mm, if job.cut.milling is :up { :down } else { :up })
 }
 
+// A pass of the job's cut keeps every rule for a recommended setting, by that cut's own lobes.
+spec fn is_safe_pass(
+  job: Job,
+  margin: Percent,
+  tolerance: Percent,
+  rpm: Speed,
+  depth: Millimetres,
+) -> Bool {
+  advice.is_safe(job, advice.solve(job, tolerance), margin, rpm, depth)
+}
+
 // Of two rows for one speed, returns one that's unknown, or else the shallower.
 fn stricter(a: Row, b: Row) -> Row {
   first = a.advice else return a
@@ -131,15 +142,12 @@ fn stricter(a: Row, b: Row) -> Row {
 // Returns a map whose depths hold for every pass over the stock.
 fn rows_for_passes(job: Job, stock: Stock, margin: Percent, tolerance: Percent) -> List<Row> {
   claim every row in result {
-    if row.advice is some(known) {
-      advice.is_safe(job, advice.solve(job, tolerance), margin, row.rpm, known.depth)
-    }
+    if row.advice is some(known) { is_safe_pass(job, margin, tolerance, row.rpm, known.depth) }
   }
 
   claim every row in result {
     if cuts_both_ways(stock, job.cut.width_mm) and row.advice is some(known) {
-      back = way_back(job)
-      advice.is_safe(back, advice.solve(back, tolerance), margin, row.rpm, known.depth)
+      is_safe_pass(way_back(job), margin, tolerance, row.rpm, known.depth)
     }
   }
 
@@ -180,12 +188,11 @@ fn plan_cut(job: Job, stock: Stock, margin: Percent, tolerance: Percent) -> Plan
       and covers_stock(plan, stock)
       and plan.feed == timing.whole_feed(job, plan.rpm)
       and plan.time == timing.time(stock, plan.across, plan.levels, plan.feed)
-      and advice.is_safe(job, advice.solve(job, tolerance), margin, plan.rpm, plan.depth)
+      and is_safe_pass(job, margin, tolerance, plan.rpm, plan.depth)
   }
 
   claim if result is some(plan) and stock.zigzag and plan.across > 1 {
-    back = way_back(job)
-    advice.is_safe(back, advice.solve(back, tolerance), margin, plan.rpm, plan.depth)
+    is_safe_pass(way_back(job), margin, tolerance, plan.rpm, plan.depth)
   }
 
   claim every row in rows_for_passes(job, stock, margin, tolerance) {
@@ -194,28 +201,24 @@ fn plan_cut(job: Job, stock: Stock, margin: Percent, tolerance: Percent) -> Plan
 
   rows = rows_for_passes(job, stock, margin, tolerance)
   plan = try quickest(job, stock, rows)
-
-  // The plan is no deeper than its row, so it's safe wherever that is.
-  spec allowed = rows.first_where(row => follows(plan, job, row))?.advice?.depth else 0
-  spec back = way_back(job)
-  proof advice.shallower_is_safe(
-    job,
-    advice.solve(job, tolerance),
-    margin,
-    plan.rpm,
-    allowed,
-    plan.depth,
-  )
-  proof advice.shallower_is_safe(
-    back,
-    advice.solve(back, tolerance),
-    margin,
-    plan.rpm,
-    allowed,
-    plan.depth,
-  )
-
+  proof is_as_safe_as_its_row(plan, job, rows, margin)
   plan
+}
+
+// A plan is no deeper than the row that it follows. So it's safe for any pass that the row is safe
+// for, there or back.
+proof fn is_as_safe_as_its_row(plan: Plan, job: Job, rows: [Row], margin: Percent) {
+  claim every row in rows {
+    every pass: Job, solution: advice.Solution {
+      if follows(plan, job, row)
+          and row.advice is some(known)
+          and advice.is_safe(pass, solution, margin, row.rpm, known.depth) {
+        advice.is_safe(pass, solution, margin, plan.rpm, plan.depth)
+      }
+    }
+  } by {
+    advice.shallower_is_safe(pass, solution, margin, row.rpm, row.advice?.depth else 0, plan.depth)
+  }
 }
 
 // All that a plan changes of the job's own cut.
@@ -255,14 +258,14 @@ pub fn best(job: Job, margin: Percent, tolerance: Percent, count: picks.Count) -
   claim every plan in result { job.stock is some(stock) and covers_stock(plan, stock) }
   claim every plan in result {
     own = with_cut(job, plan.width, plan.milling)
-    advice.is_safe(own, advice.solve(own, tolerance), margin, plan.rpm, plan.depth)
+    is_safe_pass(own, margin, tolerance, plan.rpm, plan.depth)
   }
 
   // A zigzag's second pass across keeps them too, in the other milling.
   claim every plan in result {
     if job.stock is some(stock) and stock.zigzag and plan.across > 1 {
       back = way_back(with_cut(job, plan.width, plan.milling))
-      advice.is_safe(back, advice.solve(back, tolerance), margin, plan.rpm, plan.depth)
+      is_safe_pass(back, margin, tolerance, plan.rpm, plan.depth)
     }
   }
 
