@@ -1,10 +1,10 @@
 // The text that the command prints.
-import math { tau }
 import printf
 import unicode
 import ./advice { Row }
 import ./forces
 import ./job { Direction, Job, Stock }
+import ./performance
 import ./plans { Plan }
 import ./timing
 import ./units { Percent }
@@ -97,18 +97,15 @@ pub fn list_picks(job: Job, picks: [Row]) -> List<Text> {
 
   for i, pick in picks {
     known = pick.advice else panic("a pick has advice")
-    feed = timing.feed(job, pick.rpm)
-    removal = feed * units.to_float(job.cut.width_mm) * units.to_float(known.depth) / 1000.0
-    torque = F64(known.depth.units) * F64(forces.load(job)) / 1e9
-    power = torque * F64(pick.rpm) * tau / 60_000.0
+    figures = performance.at(job, pick.rpm, known.depth)
     table.push([
       "{i + 1}",
       "{pick.rpm}",
       "{known.depth}",
       "{timing.whole_feed(job, pick.rpm)}",
-      removal.to_fixed(1),
-      torque.to_fixed(2),
-      power.to_fixed(2),
+      figures.removal_cm3_per_min.to_fixed(1),
+      figures.torque_nm.to_fixed(2),
+      figures.power_kw.to_fixed(2),
       known.limited_by.name,
     ])
   }
