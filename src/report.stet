@@ -3,7 +3,7 @@ import printf
 import unicode
 import ./advice { Row }
 import ./forces
-import ./job { Direction, Job, Stock }
+import ./job { CuttingSpeed, Direction, Job, Length, Stock }
 import ./performance
 import ./plans { Plan }
 import ./timing
@@ -46,6 +46,18 @@ pub fn heading(job: Job, margin: Percent, tolerance: Percent) -> List<Text> {
   }
 
   var lines = describe_job(job)
+  for direction in Direction.all {
+    if not job.modes.any(mode => mode.direction == direction) {
+      lines.push("No mode is given along {direction.name}, so the tool is taken as rigid that way")
+      lines.push(rigid_warning)
+    }
+  }
+
+  if job.material.edge_n_per_mm is none { lines.push(motor_warning) }
+  if job.material.max_speed_m_per_min is some(limit) {
+    lines.push(describe_cutting_speed(limit, job.cutter.diameter_mm))
+  }
+
   lines.push(describe_allowances(margin, tolerance))
   if forces.is_interrupted(job) { lines.push(cut_warning) }
   if tolerance == 0 { lines.push(tolerance_warning) }
@@ -63,23 +75,12 @@ pub fn describe_job(job: Job) -> List<Text> {
       + "{job.cut.milling.name} milling {width} mm wide, {job.cut.feed_per_tooth_mm} mm per tooth"
   )
 
-  for direction in Direction.all {
-    if not job.modes.any(mode => mode.direction == direction) {
-      lines.push("No mode is given along {direction.name}, so the tool is taken as rigid that way")
-      lines.push(rigid_warning)
-    }
-  }
-
-  if job.material.edge_n_per_mm is none { lines.push(motor_warning) }
-
-  if job.material.max_speed_m_per_min is some(limit) {
-    lines.push(
-      "Cutting speed stays within {limit.text().without_trailing_zeros()} m/min, "
-        + "or {wear.fastest_rpm(limit, job.cutter.diameter_mm)} rpm"
-    )
-  }
-
   lines
+}
+
+fn describe_cutting_speed(limit: CuttingSpeed, diameter: Length) -> Text {
+  "Cutting speed stays within {limit.text().without_trailing_zeros()} m/min, "
+    + "or {wear.fastest_rpm(limit, diameter)} rpm"
 }
 
 pub fn describe_allowances(margin: Percent, tolerance: Percent) -> Text {

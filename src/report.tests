@@ -7,13 +7,15 @@ test "a job is described by its own numbers, and its name can't steer the termin
   sample.cutter.teeth = 1
   sample.cut = job.Cut { milling: :up, width_mm: 2.5, feed_per_tooth_mm: 0.08 }
 
-  lines = describe_job(sample)
+  lines = heading(sample, 20, 2)
   expect lines[0].starts_with("red") and not lines[0].contains("\u{1b}")
   expect lines[1..] == [
     "10 mm cutter, 1 tooth, up milling 2.5 mm wide, 0.08 mm per tooth",
     "No mode is given along y, so the tool is taken as rigid that way",
     "If it isn't rigid, these depths may chatter",
     "No edge force is given, so these depths may overload the motor",
+    "Depths stay 20% below the lobes, with each frequency off by up to 2%",
+    "The cut is interrupted, so lobes may be missing: confirm with a test cut",
   ]
 }
 
