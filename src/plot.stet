@@ -14,7 +14,7 @@ pub data DepthAxis { step: Int, ticks: Int } where 1 <= step <= 10_000_000_000, 
 pub fn DepthAxis.top(self) -> Int { @step * @ticks }
 
 pub fn DepthAxis.label(self, tick: Int) -> Text {
-  Thousandths.units(@step * tick).text().without_trailing_zeros()
+  units.short_text(Thousandths.units(@step * tick))
 }
 
 spec fn promises_no_more(column: Column, row: Row) -> Bool {

@@ -7,7 +7,7 @@ import ./job { CuttingSpeed, Direction, Job, Length, Stock }
 import ./performance
 import ./plans { Plan }
 import ./timing
-import ./units { Percent }
+import ./units { Percent, short_text }
 import ./wear
 
 const most_ranges_listed = 4
@@ -46,6 +46,8 @@ pub fn heading(job: Job, margin: Percent, tolerance: Percent) -> List<Text> {
   }
 
   var lines = describe_job(job)
+  prove lines[after_name..] is [cut] and cut.ends_with("tooth")  // So it's none of the warnings.
+
   for direction in Direction.all {
     if not job.modes.any(mode => mode.direction == direction) {
       lines.push("No mode is given along {direction.name}, so the tool is taken as rigid that way")
@@ -68,8 +70,8 @@ pub fn describe_job(job: Job) -> List<Text> {
   var lines = List<Text>()
   if job.name is some(name) { lines.push(printf.replace_control_chars(name)) }
 
-  diameter = job.cutter.diameter_mm.text().without_trailing_zeros()
-  width = job.cut.width_mm.text().without_trailing_zeros()
+  diameter = short_text(job.cutter.diameter_mm)
+  width = short_text(job.cut.width_mm)
   lines.push(
     "{diameter} mm cutter, {job.cutter.teeth.with_noun("tooth", "teeth")}, "
       + "{job.cut.milling.name} milling {width} mm wide, {job.cut.feed_per_tooth_mm} mm per tooth"
@@ -79,13 +81,12 @@ pub fn describe_job(job: Job) -> List<Text> {
 }
 
 fn describe_cutting_speed(limit: CuttingSpeed, diameter: Length) -> Text {
-  "Cutting speed stays within {limit.text().without_trailing_zeros()} m/min, "
-    + "or {wear.fastest_rpm(limit, diameter)} rpm"
+  "Cutting speed stays within {short_text(limit)} m/min, or {wear.fastest_rpm(limit, diameter)} rpm"
 }
 
 pub fn describe_allowances(margin: Percent, tolerance: Percent) -> Text {
-  "Depths stay {margin.text().without_trailing_zeros()}% below the lobes, "
-    + "with each frequency off by up to {tolerance.text().without_trailing_zeros()}%"
+  "Depths stay {short_text(margin)}% below the lobes, "
+    + "with each frequency off by up to {short_text(tolerance)}%"
 }
 
 pub fn list_picks(job: Job, picks: [Row]) -> List<Text> {
@@ -137,9 +138,9 @@ pub fn list_unknown(rows: [Row]) -> List<Text> {
 }
 
 fn plans_title(stock: Stock) -> Text {
-  length = stock.length_mm.text().without_trailing_zeros()
-  width = stock.width_mm.text().without_trailing_zeros()
-  depth = stock.depth_mm.text().without_trailing_zeros()
+  length = short_text(stock.length_mm)
+  width = short_text(stock.width_mm)
+  depth = short_text(stock.depth_mm)
   path = if stock.zigzag { ", in a zigzag" } else { "" }
   "Plans for stock {length} mm long, {width} mm wide and {depth} mm deep{path}"
 }

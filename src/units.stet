@@ -14,3 +14,6 @@ pub type Kilowatts = Thousandths where 0 <= it <= 1_000_000
 pub type Percent = Decimal(2) where 0 <= it < 100
 
 pub fn to_float(value: Thousandths) -> F64 { F64(value.units) / 1000.0 }
+
+// Writes a quantity as a person would enter it: 2.5 and 16, and not 2.500 and 16.000.
+pub fn short_text<T: Shown>(quantity: T) -> Text { "{quantity}".without_trailing_zeros() }
