@@ -204,10 +204,13 @@ pub fn describe_first_plan(job: Job, planned: [Plan]) -> List<Text> {
   stock = job.stock else return []
   plan = planned.first() else return [plans_title(stock), no_plan]
   mark = if plan.is_interrupted { ", interrupted" } else { "" }
+
+  // `with_noun` would write 1,200 levels, and a plan's other figures have no commas.
+  noun = if plan.levels == 1 { "level" } else { "levels" }
   [
     plans_title(stock),
     "{plan.milling.name} milling, {plan.across} across at {plan.width} mm wide, "
-      + "{plan.levels} {if plan.levels == 1 { "level" } else { "levels" }} at {plan.depth} mm deep",
+      + "{plan.levels} {noun} at {plan.depth} mm deep",
     "{plan.rpm} rpm, {plan.feed} mm/min, {plan.time.in_seconds()} s{mark}",
   ] + warnings_after(job, stock, [plan])
 }

@@ -74,6 +74,24 @@ test "the listed feed is the most whole mm/min that doesn't thicken the chip" (
   expect listed_feed(F64(per_tooth) / 1000.0, teeth, rpm) == per_tooth * teeth * rpm / 1000
 }
 
+test "the first plan's levels have no commas, like its other figures" {
+  stock = Stock { length_mm: 100, width_mm: 1500, depth_mm: 1200 }
+  plan = Plan {
+    milling: :up,
+    across: 1500,
+    width: 1,
+    levels: 1200,
+    depth: 1,
+    rpm: 6000,
+    feed: 1200,
+    time: timing.time(stock, 1500, 1200, 1200),
+    is_interrupted: false,
+  }
+
+  expect describe_first_plan(Job { ..samples.benchmark(), stock }, [plan])[1]
+    == "up milling, 1500 across at 1.000 mm wide, 1200 levels at 1.000 mm deep"
+}
+
 test "the unknown speeds are counted, and listed as ranges" {
   expect list_unknown(rows_of([1, 1])).is_empty()
   expect list_unknown(rows_of([0]))
