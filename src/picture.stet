@@ -10,13 +10,32 @@ const width = 900
 const height = 400
 const left_margin = 75
 const right_margin = 35
+const top_margin = 30     // Above the heading's first baseline.
+const bottom_margin = 10  // Below the footer's last.
 
 const font_size = 13
+const line_spacing = 20
 const chars_per_line = 90
+
+// A label is centred on a point if its baseline is this far below.
+const centring_drop = 4
+
+// The baselines under the plot, from the top down. Each is set from the one above, and so is the
+// footer's, which depends on how many lines the picks take.
+const speed_labels_y = height + line_spacing
+const axis_title_y = speed_labels_y + 22
+const legend_y = axis_title_y + 28
+const picks_y = legend_y + 26
+const extra_above_footer = 9
 
 // The legend and the list of picks share a grid under the plot.
 const keys_per_line = 5
 const key_width = width / keys_per_line
+
+// Each colour in the legend is a square, which ends just under its label's baseline.
+const swatch_size = 14
+const swatch_top = legend_y + 2 - swatch_size
+const label_indent = swatch_size + 6
 
 const ink = "#1f2933"
 const green = "#8fd0a5"
@@ -31,12 +50,12 @@ pub fn svg(heading: [Text], rows: [Row], picks: [Row], footer: [Text] = []) -> T
   axis = plot.depth_axis(rows)
   columns = plot.columns(rows, width)
   title_lines = titles(heading)
-  top = 30 + 20 * title_lines.size
-  under_picks = 95 + 20 * picks.size.ceil_div(keys_per_line)
-  bottom = under_picks + 20 * footer.size
+  top = top_margin + line_spacing * title_lines.size
+  footer_y = picks_y + line_spacing * picks.size.ceil_div(keys_per_line) + extra_above_footer
+  page_height = top + footer_y + line_spacing * (footer.size - 1) + bottom_margin
   page_width = left_margin + width + right_margin
   page: Html = """
-    <svg xmlns="http://www.w3.org/2000/svg" width="{page_width}" height="{top + height + bottom}"
+    <svg xmlns="http://www.w3.org/2000/svg" width="{page_width}" height="{page_height}"
       font-family="sans-serif" font-size="{font_size}">
     <rect width="100%" height="100%" fill="white"/>
     <g transform="translate({left_margin} {top})" fill="{ink}">
@@ -45,8 +64,8 @@ pub fn svg(heading: [Text], rows: [Row], picks: [Row], footer: [Text] = []) -> T
     {grid(rows, axis)}
     {curve(0, columns.map(column => column.motor_limit), axis, orange)}
     {markers(rows, picks, axis)}
-    <text x="{width / 2}" y="{height + 42}" text-anchor="middle">spindle speed, rpm</text>
-    {legend() + footer_lines(footer, height + under_picks + 10)}
+    <text x="{width / 2}" y="{axis_title_y}" text-anchor="middle">spindle speed, rpm</text>
+    {legend() + footer_lines(footer, footer_y)}
     </g>
     </svg>
     """
@@ -67,7 +86,7 @@ fn titles(heading: [Text]) -> List<Html> {
 
   List.filled_by(lines.size, i => {
     (line, weight) = lines[i]
-    y = 20 * (i - lines.size)
+    y = line_spacing * (i - lines.size)
     """
       <text y="{y}" font-weight="{weight}" font-size="{smaller_font_size(line)}">{line}</text>
       """
@@ -79,7 +98,7 @@ fn footer_lines(footer: [Text], first_y: Int) -> List<Html> {
   List.filled_by(footer.size, i => {
     weight = if i == 0 { 700 } else { 400 }
     """
-      <text y="{first_y + 20 * i}" font-weight="{weight}">{footer[i]}</text>
+      <text y="{first_y + line_spacing * i}" font-weight="{weight}">{footer[i]}</text>
       """
   })
 }
@@ -165,7 +184,7 @@ fn grid(rows: [Row], axis: DepthAxis) -> List<Html> {
     y = y_of(tick * axis.step, axis)
     parts.push("""
       <path d="M0 {y}H{width}" stroke="{ink}" stroke-opacity="0.15"/>
-      <text x="-8" y="{y + 4}" text-anchor="end">{axis.label(tick)} mm</text>
+      <text x="-8" y="{y + centring_drop}" text-anchor="end">{axis.label(tick)} mm</text>
       """)
   }
 
@@ -173,7 +192,7 @@ fn grid(rows: [Row], axis: DepthAxis) -> List<Html> {
     x = plot.column_of(rpm, rows, width)
     parts.push("""
       <path d="M{x} 0V{height + 5}" stroke="{ink}" stroke-opacity="0.15"/>
-      <text x="{x}" y="{height + 20}" text-anchor="middle">{rpm}</text>
+      <text x="{x}" y="{speed_labels_y}" text-anchor="middle">{rpm}</text>
       """)
   }
 
@@ -187,10 +206,11 @@ fn markers(rows: [Row], picks: [Row], axis: DepthAxis) -> List<Html> {
   for i, pick in reverse picks {
     known = pick.advice else panic("a pick has advice")
     (x, y) = (plot.column_of(pick.rpm, rows, width), y_of(known.depth.units, axis))
+    number_y = y + centring_drop
     parts.push("""
       <circle cx="{x}" cy="{y}" r="9"/>
-      <text x="{x}" y="{y + 4}" text-anchor="middle" font-size="12" fill="white">{i + 1}</text>
-      <text x="{key_width * (i % keys_per_line)}" y="{height + 96 + 20 * (i / keys_per_line)}"
+      <text x="{x}" y="{number_y}" text-anchor="middle" font-size="12" fill="white">{i + 1}</text>
+      <text x="{key_width * (i % keys_per_line)}" y="{picks_y + line_spacing * (i / keys_per_line)}"
         >{i + 1}: {pick.rpm} rpm, {known.depth.text()} mm</text>
       """)
   }
@@ -208,9 +228,10 @@ fn legend() -> List<Html> {
 
   List.filled_by(entries.size, i => {
     (colour, label) = entries[i]
+    x = key_width * i
     """
-      <rect x="{key_width * i}" y="{height + 58}" width="14" height="14" fill="{colour}"/>
-      <text x="{key_width * i + 20}" y="{height + 70}">{label}</text>
+      <rect x="{x}" y="{swatch_top}" width="{swatch_size}" height="{swatch_size}" fill="{colour}"/>
+      <text x="{x + label_indent}" y="{legend_y}">{label}</text>
       """
   })
 }
