@@ -169,7 +169,7 @@ test "the heading and every output follow the options" with scenarios {
     heading = report.describe_job(entered)
       + ["Depths stay 12.5% below the lobes, with each frequency off by up to 3.25%", cut_warning]
     expect read_file("a") == sheet.text(rows)
-    expect read_file("b") == picture.svg(heading, rows, picked[..2])
+    expect read_file("b") == picture.svg(heading, rows, picked[..2], [])
     expect printed == """
       {heading.join("\n")}
 

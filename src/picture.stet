@@ -44,28 +44,30 @@ const pale_blue = "#e4eefa"
 const orange = "#d9650b"
 const grey = "#d4d7dc"
 
-pub fn svg(heading: [Text], rows: [Row], picks: [Row], footer: [Text] = []) -> Text {
+pub fn svg(heading: [Text], rows: [Row], picks: [Row], footer: [Text]) -> Text {
   require rows.size > 0
 
   axis = plot.depth_axis(rows)
   columns = plot.columns(rows, width)
-  title_lines = titles(heading)
-  top = top_margin + line_spacing * title_lines.size
+  (heading_lines, footer_lines) = (lines_of(heading), lines_of(footer))
+
+  heading_height = line_spacing * heading_lines.size
+  top = top_margin + heading_height
   footer_y = picks_y + line_spacing * picks.size.ceil_div(keys_per_line) + extra_above_footer
-  page_height = top + footer_y + line_spacing * (footer.size - 1) + bottom_margin
+  page_height = top + footer_y + line_spacing * (footer_lines.size - 1) + bottom_margin
   page_width = left_margin + width + right_margin
   page: Html = """
     <svg xmlns="http://www.w3.org/2000/svg" width="{page_width}" height="{page_height}"
       font-family="sans-serif" font-size="{font_size}">
     <rect width="100%" height="100%" fill="white"/>
     <g transform="translate({left_margin} {top})" fill="{ink}">
-    {title_lines}
+    {stack(heading_lines, -heading_height)}
     {regions(columns, axis)}
     {grid(rows, axis)}
     {curve(0, columns.map(column => column.motor_limit), axis, orange)}
     {markers(rows, picks, axis)}
     <text x="{width / 2}" y="{axis_title_y}" text-anchor="middle">spindle speed, rpm</text>
-    {legend() + footer_lines(footer, footer_y)}
+    {legend() + stack(footer_lines, footer_y)}
     </g>
     </svg>
     """
@@ -76,29 +78,26 @@ fn y_of(micrometres: Int, axis: DepthAxis) -> Int {
   height - min(micrometres, axis.top()) * height / axis.top()
 }
 
-// Returns an element for each line that the heading takes. All of its first entry is bold.
-fn titles(heading: [Text]) -> List<Html> {
-  var lines = List<(Text, Int)>()
-  for i, entry in heading {
-    weight = if i == 0 { 700 } else { 400 }
-    for line in wrap(entry) { lines.push((line, weight)) }
+data Line { text: Text, is_bold: Bool }
+
+// Returns the lines that a heading or a footer takes. All of its first entry is bold.
+fn lines_of(entries: [Text]) -> List<Line> {
+  var lines = List<Line>()
+  for i, entry in entries {
+    for text in wrap(entry) { lines.push(Line { text, is_bold: i == 0 }) }
   }
 
-  List.filled_by(lines.size, i => {
-    (line, weight) = lines[i]
-    y = line_spacing * (i - lines.size)
-    """
-      <text y="{y}" font-weight="{weight}" font-size="{smaller_font_size(line)}">{line}</text>
-      """
-  })
+  lines
 }
 
-// The first line is bold, and has this baseline.
-fn footer_lines(footer: [Text], first_y: Int) -> List<Html> {
-  List.filled_by(footer.size, i => {
-    weight = if i == 0 { 700 } else { 400 }
+// Draws the lines one under another, with the first on this baseline.
+fn stack(lines: [Line], first_y: Int) -> List<Html> {
+  List.filled_by(lines.size, i => {
+    Line { text, is_bold } = lines[i]
+    y = first_y + line_spacing * i
+    weight = if is_bold { 700 } else { 400 }
     """
-      <text y="{first_y + line_spacing * i}" font-weight="{weight}">{footer[i]}</text>
+      <text y="{y}" font-weight="{weight}" font-size="{smaller_font_size(text)}">{text}</text>
       """
   })
 }

@@ -8,7 +8,7 @@ import ./timing
 
 test "each part is drawn where its numbers put it" {
   rows = rows_of([1, 0, 0.5])
-  drawn = svg(["A job"], rows, [rows[0]])
+  drawn = svg(["A job"], rows, [rows[0]], [])
 
   // The axis ends at 2 mm, and each speed has a third of the width.
   expect drawn.contains(`<path d="M0 400V200H1V200H2`)
@@ -21,7 +21,7 @@ test "each part is drawn where its numbers put it" {
 
 test "each marker has its pick's number, and the best is drawn last" {
   rows = rows_of([0.5, 1, 0.25])
-  drawn = svg([], rows, [rows[1], rows[0]])
+  drawn = svg([], rows, [rows[1], rows[0]], [])
   (before, after) = drawn.cut_text(`<circle cx="599" cy="200"`)
   expect before.contains(
     `<text x="299" y="304" text-anchor="middle" font-size="12" fill="white">2<`
@@ -39,7 +39,7 @@ test "a curve is left off above the plot" {
 }
 
 test "a job's name can't add markup" {
-  expect svg(["<b> & co"], rows_of([1]), []).contains("&lt;b&gt; &amp; co")
+  expect svg(["<b> & co"], rows_of([1]), [], []).contains("&lt;b&gt; &amp; co")
 }
 
 // Returns the height that the areas of this colour have at each pixel, or none where there's none.
@@ -112,7 +112,7 @@ data Title { text: Text, is_bold: Bool, size: Int }
 
 // Reads back the lines above the plot, from the top down.
 fn titles_of(heading: [Text]) -> List<Title> {
-  texts_in(svg(heading, rows_of([1]), []))
+  texts_in(svg(heading, rows_of([1]), [], []))
     .filter(line => line.baseline < 0)
     .sorted_by(line => line.baseline)
     .map(line => Title { text: line.text, is_bold: line.is_bold, size: line.size })
@@ -236,7 +236,7 @@ test "an area is as high as the worse of its speeds, and is left off if one is u
   seed: u32,
 ) {
   rows = samples.drawn_rows(seed, 2 * width)
-  drawn = svg([], rows, [])
+  drawn = svg([], rows, [], [])
   top = plot.depth_axis(rows).top()
   (recommended, boundary) = (heights_of(drawn, green), heights_of(drawn, pale_blue))
 
@@ -254,7 +254,7 @@ test "the motor's line, the labels and the legend say what the colours and heigh
   var rows = rows_of([1, 1, 1])
   for edit row in rows { row.motor_limit = 1.5 }
   rows[0].motor_limit = 1.25
-  drawn = svg([], rows, [])
+  drawn = svg([], rows, [], [])
 
   motor = drawn.split('<').first_where(element => element.contains("stroke=\"{orange}\"")) else ""
   expect motor.contains("M0.5 150L") and motor.contains("L299.5 150L300.5 100L")
