@@ -5,7 +5,7 @@ import ./forces
 import ./job { Job }
 import ./lobes
 import ./motor { Load }
-import ./tolerance
+import ./tolerance as shifted
 import ./units { Millimetres, Percent, Speed, Thousandths }
 import ./wear
 
@@ -26,12 +26,12 @@ pub data Row { rpm: Speed, motor_limit: Thousandths, advice: Advice? }
 // `shifted_lobes` are those that frequency errors could bring.
 pub data Solution { lobes: Boundary, shifted_lobes: Boundary, load: Load }
 
-pub fn solve(job: Job, frequency_error: Percent) -> Solution {
-  // No lobe is dropped, and they're traced for this job and the whole of this error.
+pub fn solve(job: Job, tolerance: Percent) -> Solution {
+  // No lobe is dropped, and they're traced for this job and the whole of this tolerance.
   claim is_permutation(result.lobes.pieces, lobes.trace(forces.force_matrix(job), job.modes))
   claim is_permutation(
     result.shifted_lobes.pieces,
-    tolerance.trace(forces.force_matrix(job), job.modes, frequency_error),
+    shifted.trace(forces.force_matrix(job), job.modes, tolerance),
   )
 
   claim result.load == forces.load(job)
@@ -39,7 +39,7 @@ pub fn solve(job: Job, frequency_error: Percent) -> Solution {
   matrix = forces.force_matrix(job)
   Solution {
     lobes: boundary.merge(lobes.trace(matrix, job.modes)),
-    shifted_lobes: boundary.merge(tolerance.trace(matrix, job.modes, frequency_error)),
+    shifted_lobes: boundary.merge(shifted.trace(matrix, job.modes, tolerance)),
     load: forces.load(job),
   }
 }

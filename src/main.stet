@@ -58,8 +58,8 @@ fn print_paragraphs(paragraphs: [List<Text>]) {
 fn run(options: Options) {
   // Each map is worked out for the job that was read, with the allowances that were asked for. A
   // plan's differs only in its cut.
-  claim before advice.solve(solved, error) {
-    error == options.tolerance
+  claim before advice.solve(solved, tolerance) {
+    tolerance == options.tolerance
       and last read_job(_) returned read
       and identical(solved, job.Job { ..read, cut: solved.cut })
   }
@@ -71,8 +71,8 @@ fn run(options: Options) {
       and identical(solution, found)
   }
 
-  claim before report.describe_allowances(margin, error) {
-    margin == options.margin and error == options.tolerance
+  claim before report.describe_allowances(margin, tolerance) {
+    margin == options.margin and tolerance == options.tolerance
   }
 
   // Each output is given the whole map of the job's own cut, or the picks from it.
@@ -108,8 +108,8 @@ fn run(options: Options) {
   }
 
   // They're both given the plans for that job, with the options that were asked for.
-  claim before plans.best(stocked, margin, error, top) {
-    (margin, error, top) == (options.margin, options.tolerance, options.top)
+  claim before plans.best(stocked, margin, tolerance, top) {
+    (margin, tolerance, top) == (options.margin, options.tolerance, options.top)
       and last read_job(_) returned read
       and identical(stocked, read)
   }

@@ -132,9 +132,9 @@ pub fn many_modes() -> Job {
 }
 
 // Gives each mode a frequency error of its own. A third of the errors are at an extreme.
-pub fn with_errors(sample: Job, largest: F64, edit rng: random.Rng) -> Job {
+pub fn with_errors(sample: Job, tolerance_fraction: F64, edit rng: random.Rng) -> Job {
   modes = sample.modes.map(mode => {
-    error = largest * (3.0 * rng.float() - 1.5).clamp(-1.0, 1.0)
+    error = tolerance_fraction * (3.0 * rng.float() - 1.5).clamp(-1.0, 1.0)
     Mode { ..mode, frequency_hz: mode.frequency_hz * (1.0 + error) }
   })
 

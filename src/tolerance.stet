@@ -47,17 +47,21 @@ fn sample(forces: ForceMatrix, x: Complex, y: Complex) -> Sample {
 pub fn trace(forces: ForceMatrix, modes: [Mode], tolerance: Percent) -> List<Piece> {
   if tolerance == 0 { return [] }
 
-  error = F64(tolerance.units) / 10_000.0
-  traced = parallel.map(bands(forces, modes, error), band => trace_band(forces, modes, error, band))
+  tolerance_fraction = F64(tolerance.units) / 10_000.0
+  traced = parallel.map(
+    bands(forces, modes, tolerance_fraction),
+    band => trace_band(forces, modes, tolerance_fraction, band),
+  )
   traced.flat_map(pieces => pieces)
 }
 
-fn bands(forces: ForceMatrix, modes: [Mode], error: F64) -> List<Band> {
+fn bands(forces: ForceMatrix, modes: [Mode], tolerance_fraction: F64) -> List<Band> {
   var found = List<Band>(), hz = 0.0
-  while not lobes.is_past_all_lobes(forces, modes, hz / (1.0 + error)) {
+  while not lobes.is_past_all_lobes(forces, modes, hz / (1.0 + tolerance_fraction)) {
     var nearest = F64.infinity()
     for mode in modes {
-      nearest = min(nearest, (hz - mode.frequency_hz).abs() - error * mode.frequency_hz)
+      nearest =
+        min(nearest, (hz - mode.frequency_hz).abs() - tolerance_fraction * mode.frequency_hz)
     }
 
     next = hz + max(near_width * hz, far_width * nearest)
@@ -68,9 +72,15 @@ fn bands(forces: ForceMatrix, modes: [Mode], error: F64) -> List<Band> {
   found
 }
 
-fn trace_band(forces: ForceMatrix, modes: [Mode], error: F64, band: Band) -> List<Piece> {
+fn trace_band(
+  forces: ForceMatrix,
+  modes: [Mode],
+  tolerance_fraction: F64,
+  band: Band,
+) -> List<Piece> {
   // Raising a mode's frequency does the same as driving it more slowly.
-  (slowest, fastest) = (band.from_hz / (1.0 + error), band.to_hz / (1.0 - error))
+  (slowest, fastest) =
+    (band.from_hz / (1.0 + tolerance_fraction), band.to_hz / (1.0 - tolerance_fraction))
   xs = outline.around(modes, :x, slowest, fastest)
   ys = outline.around(modes, :y, slowest, fastest)
 

@@ -129,11 +129,12 @@ test "no point of a lobe that the errors allow lies under the limit" (seed: u32)
   set_time_limit(120s)
   var rng = random.new(u64(seed) + 1)
   sample = each(samples.drawn(seed), samples.drawn_harsh(seed), samples.drawn_meeting(seed))
-  (matrix, error) = (forces.force_matrix(sample), samples.between(0.0001, 0.03, edit rng))
-  for band in bands(matrix, sample.modes, error) {
-    pieces = trace_band(matrix, sample.modes, error, band)
+  matrix = forces.force_matrix(sample)
+  tolerance_fraction = samples.between(0.0001, 0.03, edit rng)
+  for band in bands(matrix, sample.modes, tolerance_fraction) {
+    pieces = trace_band(matrix, sample.modes, tolerance_fraction, band)
     for hz in [band.from_hz, band.to_hz, (band.from_hz + band.to_hz) / 2.0].filter(hz => hz > 0.0) {
-      expect_under_lobes(pieces, with_errors(sample, error, edit rng), hz)
+      expect_under_lobes(pieces, with_errors(sample, tolerance_fraction, edit rng), hz)
     }
   }
 }
