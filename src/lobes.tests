@@ -86,9 +86,35 @@ test "nothing chatters within a kilometre beyond where the trace stops" (seed: u
   expect has_stopped
 }
 
-test "any modes that a job may have are traced to the end" (first: Mode, second: Mode) {
-  pieces = trace(forces.force_matrix(samples.aluminium()), [first, second])
+// Returns whether these modes have any pieces.
+fn expect_traced_to_the_end(modes: [Mode]) -> Bool {
+  pieces = trace(forces.force_matrix(samples.aluminium()), modes)
   expect pieces.size < 200_000
-  if pieces.is_empty() { expect shallowest_mm([first, second]) > 0.99 * deepest_mm }
+  if pieces.is_empty() { expect shallowest_mm(modes) > 0.99 * deepest_mm }
   expect pieces.all(piece => piece.from.hz < piece.to.hz and piece.to.phase.is_finite())
+  not pieces.is_empty()
+}
+
+test "any modes that a job may have are traced to the end" (first: Mode, second: Mode) {
+  _ = expect_traced_to_the_end([first, second])
+}
+
+// Drawn modes are hardly ever stiff and damped enough to have no pieces. These cross that line.
+test "a tool that grows stiffer has pieces until it only chatters beyond a kilometre" {
+  (low_hz, high_hz) = each((1.0, 6.0), (900.0, 9000.0), (1e5, 1e6))
+  have_pieces = List.filled_by(21, i => {
+    soft = Mode {
+      direction: :y,
+      frequency_hz: low_hz,
+      damping_ratio: 0.99,
+      stiffness_n_per_um: 5000.0 + 2000.0 * F64(i),
+    }
+
+    expect_traced_to_the_end([
+      soft,
+      Mode { ..soft, frequency_hz: high_hz, stiffness_n_per_um: 1e5 },
+    ])
+  })
+
+  expect have_pieces.first() == true and have_pieces.last() == false
 }
