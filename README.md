@@ -1,8 +1,24 @@
 # Milling Chatter Map
 
-Calculates the deepest chatter-free cut at each spindle speed, and picks the most productive
-settings within a machine's power. It solves the averaged cutting-force eigenvalue problem of
-Altintas and Budak (1995). Build it with `stet build`, and then:
+This command recommends spindle speeds and depths of cut for milling. You describe a spindle, a cutter,
+a material and a cut in a JSON file, which is called the job. The command works out how deep each
+speed can cut without chatter, and lists the settings that remove the most metal within the motor's
+limits. It can also plan the quickest way to clear a block.
+
+- **Chatter** is a vibration that feeds itself, as each tooth cuts the wavy surface that the last one
+  left. It spoils the finish, and can break the tool.
+- A **mode** is one of the ways in which the tool naturally vibrates. It has a frequency, a damping
+  and a stiffness, which a tap test measures.
+- A **lobe** is a curve of depth against speed, above which the cut chatters. The lowest lobe at each
+  speed makes the **chatter boundary**. The lobes come from the averaged cutting-force model of
+  Altintas and Budak (1995).
+- A **hill** is a range of speeds over which the rate of removing metal rises and then falls again.
+- A **pick** is the speed at the top of a hill, with its recommended depth. Each hill gives one pick,
+  so that the list doesn't fill up with the neighbours of the best speed.
+
+## Running it
+
+From the project's folder, build the command with `stet build`. Then run it on the example job:
 
 ```
 $ tmp/main examples/aluminium.json --top 3
@@ -43,16 +59,37 @@ The cut is interrupted, so lobes may be missing: confirm with a test cut
 3   6104  5.817    2746    127.8    3.60   2.30  chatter
 ```
 
-To choose the allowances, and save every speed as CSV and the map as a picture:
+The report has a heading, a chart and a table of picks, with the most productive first. The chart
+shows each pick by its number, or by `*` after the ninth. The table's last column says what stops the
+cut from going deeper.
+
+| Option | What it does |
+|-|-|
+| `--top N` | Lists at most N picks, and at most N plans. The default is 5. |
+| `--margin PERCENT` | Keeps each depth this far below the lobes. The default is 20. |
+| `--tolerance PERCENT` | Allows for each mode's frequency to be off by this much. The default is 2. |
+| `--csv FILE` | Saves the limits at every speed. |
+| `--svg FILE` | Saves the heading, the chart and the picks as a picture. |
 
 ```
 $ tmp/main examples/aluminium.json --margin 10 --tolerance 1.5 --csv map.csv --svg map.svg
 ```
 
-`--margin` is how far to stay below the lobes (20% by default), and `--tolerance` is how far each
-natural frequency may be off (2%). In the CSV, `tolerant_limit_mm` is the lowest that those errors
-could bring the boundary. The exit code is 2 for bad input, 3 if a file can't be saved, and 101 if
-the report can't be printed.
+The CSV has a line for each whole speed in the spindle's range.
+
+| Column | What it holds |
+|-|-|
+| `rpm` | The speed, in revolutions per minute. |
+| `chatter_limit_mm` | The depth of the chatter boundary, with the frequencies as you entered them. |
+| `tolerant_limit_mm` | The lowest that the boundary could be, with the frequencies off by up to the tolerance. |
+| `motor_limit_mm` | The deepest cut that the motor's torque and power can drive. |
+| `recommended_mm` | The least of the tolerant limit less the margin, the motor limit and the flutes' length. It's 0.000 above the material's [cutting speed](#cutting-speed). |
+| `limited_by` | Which of those set the depth: `chatter`, `motor`, `flutes` or `wear`. It's `unknown` if the speed is. |
+
+A speed is **unknown** if the job's sweep didn't cover it, which means that its lowest lobe comes from
+a frequency outside the sweep. It's never recommended, and the CSV gives only its motor limit.
+
+The exit code is 2 for bad input, 3 if a file can't be saved, and 101 if the report can't be printed.
 
 ## The job
 
@@ -187,79 +224,33 @@ rubbing at low speeds, so confirm those settings with a test cut as well.
 
 ## What's proved, and what's tested
 
-The proofs start from the computed lobes, the speeds that each passes over, the cut's mean torque per
-mm of depth, and the feed in mm/min. **Working those out is only tested.** Given them, it's proved that:
+The proofs take as given the computed lobes, the speeds that each passes over, the cut's torque, the
+feed, and whether a cut is interrupted. They say nothing of a run that panics or never ends. Within
+those bounds, this is **proved** for every job and every choice of options:
 
-- A recommended depth lies below every lobe by the margin, including the lobes computed for
-  frequency errors. It's within the torque curve, the rated power and the flutes, and is zero above
-  the cutting speed. A micrometre more would pass one of those limits.
-- The motor limit is the deepest cut that the torque curve and the rated power allow. The chatter
-  limit is the lowest lobe, and the tolerant limit is the lowest once those for frequency errors are
-  added.
-- Every whole speed in the spindle's range is mapped, and no other.
-- A speed gets a depth only if its lowest lobe is from inside the sweep. It's unknown only if it has
-  no lobe, or a lowest one from outside.
-- Each pick is a speed with its recommended depth. The picks are in order of the metal that they
-  remove, taken as depth × speed, and no speed removes more than the first.
-- A plan's passes cover the stock's width and depth. They're at a known speed in the spindle's range,
-  and keep every limit on a recommended depth, for the plan's own width and milling.
-- In a zigzag, the passes on the way back keep those limits too, in the other milling. A plan with no
-  such pass is limited only by its own milling.
-- A plan's time counts every pass, and a return for each pass, or in a zigzag for each level.
-- Every width, once the passes share the stock evenly, is tried with every milling at every speed.
-  None gives a quicker plan than the first, and the plans are in order of their exact times.
-- There's a plan if any of those tries has a recommended depth and a feed above zero. One that cuts
-  both ways needs such a depth in both millings.
+- A recommended depth lies below every lobe by the margin, including the lobes computed for the
+  tolerance. It keeps to the motor, the flutes and the cutting speed, and a micrometre more would
+  pass one of these limits.
+- Every whole speed in the spindle's range is mapped, and no other. A speed gets a depth only if its
+  lowest lobe is from inside the sweep.
+- The picks are in order of the metal that they remove, and no speed removes more than the first.
+- A plan covers the whole stock, and each pass keeps to those same limits, both ways in a zigzag. Its
+  time follows the formulas above, and no speed, width or milling that's tried beats the first plan.
+- The heading that's handed to the report and the picture has each of its four warnings just when
+  it's due. The lines made for the plans never lack a warning that's due.
 
-Proved, on the way from the options to the outputs:
+These are **only tested:**
 
-- The lobes are worked out from the job that was read and the `--tolerance` that was given. The map
-  uses every lobe that was found, and the `--margin` that was given. The plans use the same job and
-  options.
-- Each output is handed that map, its picks or those plans. **What it then prints, draws or saves is
-  only tested,** apart from the next five points.
-- The report and the picture are handed the same heading, for the job that was read. It warns of a
-  missing mode, a missing edge force and no tolerance just when that's so, and of an interrupted cut
-  just when the cut was found to be one. Only the warnings of an interrupted cut and of no tolerance
-  follow "Depths stay …", in that order.
-- The lines for the picture's plan advise a test cut just when the first plan is marked. They warn of
-  the holder just when there's a plan and the stock is deeper than the flutes.
-- The lines for the report's plans never lack that advice when a listed plan is marked, or that
-  warning when it's due. That they have neither otherwise is only tested.
-- The CSV cells for a speed hold exactly its rpm, limits and depth. It's marked `unknown` just when it
-  is, and then has no chatter limits and no recommended depth.
-- The depths worked out for a drawing's column are no deeper than those of any speed in it, and are
-  unknown if one of them is.
+- The lobes are compared with textbook values, a separate test of stability (the Nyquist criterion)
+  and a cut simulated in time. No proof says that they're right, or that those for the tolerance
+  cover every mix of frequency errors.
+- The forces, the torque, the feed and whether a cut is interrupted are compared with separate
+  calculations.
+- Which picks and plans follow the first, and which of two equals comes first, are compared with
+  plain searches.
+- Reading the job and the options, and what's finally printed, drawn and saved, are tried on examples
+  and on randomly drawn jobs. Tests also check that no output overwrites the job.
 
-The proofs stop there, and say nothing of a run that panics or never ends. The rest is only tested:
-
-- The lobes themselves and the speeds that they pass over, against textbook values, the Nyquist
-  criterion and a cut simulated in time, and against points of the lobes between the traced ones.
-  The drawn jobs include ones whose two eigenvalues nearly meet, where lobes turn most sharply.
-- That the lobes for frequency errors cover every mix of errors, against the Nyquist criterion with
-  drawn errors, and band by band against the lobes that those errors give. The drawn jobs have
-  damping from 0.01% to 30%, and tolerances up to 10%. The lobes are followed in short steps with a
-  small allowance, and no proof says that it's always enough.
-- The cut's forces and torque, against sums over the teeth.
-- Whether a cut is interrupted, against a tooth stepped round a revolution, at the exact ties for
-  drawn diameters, and at the nearest misses that a job can have.
-- Which hills are picked after the first, against a plain search.
-- That a pick's or a plan's feed is feed per tooth × teeth × rpm, rounded down.
-- That plans are listed only for the widths and millings that were asked for, each once, and that
-  none is missing after the first.
-- Rounding a plan's time up, and which of equal speeds or plans comes first.
-- That no speed within the cutting speed is refused, at the nearest misses that a job can have. The
-  proof rounds π up at its 25th decimal.
-- Reading the job and the options, the tables, the list of unknown speeds, the CSV's heading and
-  lines, that each output goes to its own file, and that none overwrites the job.
-- Where the drawings put each column, and how tall they draw it.
-- That the report and the picture show each warning once, whole and in its place, on drawn mixes of
-  them, and that no lines of the picture overlap.
-- That the picture shows the whole name, on drawn names. A line's width is checked against DejaVu
-  Sans Bold, a wide font, with any character outside ASCII taken as square.
-- The line about the cutting speed, the plans' title, and that the picture shows the first plan under
-  its picks.
-- The whole command, on drawn machines: the saved settings are tried for chatter, torque and power.
-  So are the plans, both ways in a zigzag, and they're also compared with a plain search.
-
-The job's ranges are checked as it's read.
+`stet prove --list-claims` lists every claim. To check them and run all the tests, run
+`stet prove --thorough` and then `stet test --thorough --scripts`. [NOTES.md](NOTES.md) has the rules
+that must always hold, and the finer ones about rounding, accuracy and ties.
