@@ -130,9 +130,9 @@ two follow the plans.
 **A very small tolerance protects little, though it brings no line.** At 15,000 rpm, 0.01% allows for
 about 1.5 rpm.
 
-**Torque and power are means over a revolution,** both in the picks and in the motor's limit. A
-tooth's peak can be over twice as high, and no line says so. With 2 straight teeth, the example's
-first pick shows 5.16 Nm, and peaks at 14.7.
+**Torque and power are means over a revolution,** measured at the tool, both in the picks and in the
+motor's limit. A tooth's peak can be over twice as high, and no line says so. With 2 straight teeth,
+the example's first pick shows 5.16 Nm, and peaks at 14.7.
 
 ## Cutting speed
 
@@ -243,13 +243,14 @@ These are **only tested:**
 
 - The lobes are compared with textbook values, a separate test of stability (the Nyquist criterion)
   and a cut simulated in time. No proof says that they're right, or that those for the tolerance
-  cover every mix of frequency errors.
+  cover every mix of frequency errors. That's tried on random jobs with damping from 0.01% to 30%,
+  and tolerances up to 10%.
 - The forces, the torque, the feed and whether a cut is interrupted are compared with separate
   calculations.
 - Which picks and plans follow the first, and which of two equals comes first, are compared with
   plain searches.
 - Reading the job and the options, and what's finally printed, drawn and saved, are tried on examples
-  and on randomly drawn jobs. Tests also check that no output overwrites the job.
+  and on random jobs. Tests also check that no output overwrites the job.
 
 `stet prove --list-claims` lists every claim. To check them and run all the tests, run
 `stet prove --thorough` and then `stet test --thorough --scripts`. [NOTES.md](NOTES.md) has the rules
