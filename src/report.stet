@@ -49,6 +49,10 @@ pub fn heading(job: Job, margin: Percent, tolerance: Percent) -> List<Text> {
   prove lines[after_name..] is [cut] and cut.ends_with("tooth")  // So it's none of the warnings.
 
   for direction in Direction.all {
+    invariant every line in lines[after_name..] {
+      line != motor_warning and line != cut_warning and line != tolerance_warning
+    }
+
     if not job.modes.any(mode => mode.direction == direction) {
       lines.push("No mode is given along {direction.name}, so the tool is taken as rigid that way")
       lines.push(rigid_warning)
